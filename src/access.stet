@@ -1,0 +1,82 @@
+// Who is calling, and which tables they may write. Everyone who is signed in works for the same
+// vendor, and may read everything but the accounts.
+
+import error
+import json { Json }
+import keys
+import sql { Row }
+import server/auth
+import server/http { MaybeStaff, SignedIn, Staff }
+import server/tables
+import server/verbs { NoDatabase }
+
+// ## Callers
+
+// An account has one role for life, so nobody reviews a list that they wrote. The library knows a
+// role by its number, and takes the last for its Staff.
+pub type Role = reader | terminologist | author | reviewer | admin
+pub Role is Json
+pub Role is Row
+
+// The first migration adds this account, which is an admin.
+const admin_id: Str = "1"
+
+data TokenOwner is Row { id: Int, role: Role }
+
+// The admin's token is a setting. Every other is stored, as its hash.
+pub fn sign_in(request: http.SignInRequest, admin_token: keys.Key) -> auth.SignIn<Text> {
+  proof = auth.verify_key("ADMIN_TOKEN", request.bearer(), admin_token) catch e {
+    return auth.key_unavailable(e)
+  }
+
+  if proof is not none {
+    return auth.by_proof_lookup(proof, _ => :found(copy admin_id, Int(Role.admin)))
+  }
+
+  auth.by_hash(request.bearer(), hash => {
+    owner = Accounts.whole().find_by_token<TokenOwner>("token_hash", hash) else return :unknown
+    :found("{owner.id}", Int(owner.role))
+  })
+}
+
+fn check_role(caller: SignedIn<Text>, needed: Role) {
+  if caller.role != Int(needed) { fail error.forbidden("that takes the role {needed}") }
+}
+
+fn refused_roles(needed: Role) -> List<Str> {
+  Role.all.filter(role => role != needed).map(role => role.name)
+}
+
+pub check Terminologist {}
+
+pub Terminologist is verbs.Caller<Text> {
+  checks = refused_roles(:terminologist)
+
+  fn admit(take by: SignedIn<Text>, _given: (), edit _tx: NoDatabase) -> Terminologist {
+    check_role(by, :terminologist)
+    Terminologist {}
+  }
+}
+
+// ## Tables
+// A statement takes each table from one of these functions, so a write needs the right caller.
+
+pub type Accounts {}
+
+Accounts is tables.OfMember {
+  name = "account"
+  member_column = "id"
+}
+
+pub fn accounts_for_staff(staff: Staff<Text>) -> sql.Writable<Accounts, sql.Everyone> {
+  Accounts.whole().for_staff(staff)
+}
+
+pub type Vocabularies {}
+Vocabularies is tables.Shared { name = "vocabulary" }
+
+pub fn vocabularies() -> sql.Rows<Vocabularies> { Vocabularies.rows().read_only() }
+
+pub fn writable_vocabularies(_: Terminologist) -> sql.Writable<Vocabularies, sql.Everyone> {
+  Vocabularies.rows()
+}
