@@ -1,0 +1,88 @@
+// The terms of one release, and the links from each to its broader parents.
+import graph
+import json { Json }
+import sql { Row }
+
+// A code is compared byte for byte, so it can't have a space that a reader would overlook.
+pub type Code = Text
+  where 1 <= it.size <= 100, "must have 1 to 100 characters",
+    it.bytes.all(byte => byte is '!'..='~'), "must be printable ASCII, with no spaces"
+
+pub type TermName = Text where 1 <= it.char_count() <= 4096
+
+// A term as it's loaded and stored, which names its parents by their codes.
+pub data Entry is Json, Row { code: Code, name: TermName, parents: List<Code> = [] }
+
+// A term in a Hierarchy, which names its parents by their positions.
+pub data Term { code: Code, name: Text, parents: List<Size> }
+
+// Why some entries don't make a hierarchy.
+pub type Flaw =
+  | duplicate_code(Code)
+  | unknown_parent(Code)
+  | cycle(List<Code>)  // Each is a child of the next, and the last is a child of the first.
+
+pub type Hierarchy { pub readonly terms: List<Term> = [], positions: Map<Text, Size> = Map() }
+  // A term comes after all of its parents. So there's no cycle, and one pass from the first term to
+  // the last can carry a fact down every path.
+  claim every at, term in @terms {
+    every parent in term.parents { parent < at }
+  }
+  claim every at, term in @terms { @positions.get(term.code) == at }
+  claim every code, at in @positions { at < @terms.size and @terms[at].code == code }
+
+pub fn Hierarchy.empty() -> Hierarchy { Hierarchy {} }
+
+// Returns the position of the term that has this code.
+pub fn Hierarchy.find(self, code: Str) -> Size? {
+  claim if result is some(at) { at < @terms.size and @terms[at].code == code }
+  claim every at, term in @terms {
+    if term.code == code { result == at }
+  }
+
+  @positions.get(code)
+}
+
+// Adds a term whose parents have all been added.
+pub fn Hierarchy.add(edit self, entry: Entry) {
+  if @positions.has(entry.code) { fail Flaw.duplicate_code(entry.code) }
+
+  var parents = List<Size>()
+  for code in entry.parents {
+    invariant every parent in parents { parent < @terms.size }
+
+    parents.push(@find(code) else fail Flaw.unknown_parent(code))
+  }
+
+  @positions[entry.code] = @terms.size
+  @terms.push(Term { code: entry.code, name: entry.name, parents })
+}
+
+// Returns the entries in an order in which they can be added, with each link listed once.
+pub fn parents_first(entries: [Entry]) -> List<Entry> {
+  var indexes = Map<Text, Int>()
+  for index, entry in entries {
+    if indexes.has(entry.code) { fail Flaw.duplicate_code(entry.code) }
+    indexes[entry.code] = index
+  }
+
+  var links = graph.Graph.new()
+  for entry in entries {
+    for code in entry.parents {
+      links.add(indexes.get(code) else fail Flaw.unknown_parent(code))
+    }
+
+    links.end_node()
+  }
+
+  order = links.reverse_toposort() catch cycle {
+    fail Flaw.cycle(cycle.nodes.map(index => entries[index].code))
+  }
+
+  order.map(index => {
+    var entry = copy entries[index]
+    entry.parents.sort()
+    entry.parents.dedup()
+    entry
+  })
+}
