@@ -1,5 +1,6 @@
-// Hierarchies for the tests of several modules.
+// Hierarchies, definitions and a model of expansion, for the tests of several modules.
 import ./hierarchy { Code, Entry, Hierarchy }
+import ./rules { Action, Rule, Scope }
 
 pub fn code(text: Str) -> Code { Code.of(text) else panic("a test's codes are valid") }
 
@@ -18,3 +19,85 @@ pub fn build(entries: [Entry]) -> Hierarchy {
 }
 
 pub fn outlined(outline: Str) -> Hierarchy { build(entries(outline)) }
+
+pub const fractures: Str = """
+  disorder; injury disorder; lesion disorder; arm_disorder disorder; cyst lesion; tumor lesion;
+  sprain injury; burn injury; arm_rash arm_disorder;
+  fracture injury; skull fracture; rib fracture; hip fracture;
+  arm_fracture fracture arm_disorder; ulna arm_fracture; radius arm_fracture;
+  pathological fracture lesion; pathological_ulna ulna pathological
+  """
+
+// Reads rules such as "+fracture* -skull", where + includes, - excludes and * means a branch.
+pub fn definition(text: Str) -> List<Rule> {
+  text.words().map(word => Rule {
+    action: if word.starts_with("+") { :include } else { :exclude },
+    scope: if word.ends_with("*") { :branch } else { :term },
+    code: code(word[1..].trim_suffix("*")),
+  })
+}
+
+// The codes of the flagged terms, in order.
+pub fn flagged(release: Hierarchy, flags: [Bool]) -> List<Text> {
+  var codes = List<Text>()
+  for at, term in release.terms {
+    if flags[at] { codes.push(term.code) }
+  }
+
+  codes.sorted()
+}
+
+// ## Generated samples
+// There are few codes, so that links and rules often meet.
+
+pub type Number = Int where 0 <= it < 9
+pub data DrawnRule { action: Action, scope: Scope, number: Number }
+pub data DrawnRelease { links: List<(Number, Number)>, absent: List<Number>, is_reversed: Bool }
+
+pub fn DrawnRule.rule(self) -> Rule {
+  Rule { action: @action, scope: @scope, code: code("t{@number}") }
+}
+
+// Every link leads the same way, to a lower number or to a higher one, so there's no cycle.
+pub fn DrawnRelease.entries(self) -> List<Entry> {
+  absent = @absent.first_items(2)
+  var entries = List<Entry>()
+  for number in 0..9 {
+    if absent.has(number) { continue }
+    var parents = List<Code>()
+    for (a, b) in @links {
+      (child, parent) = if (a > b) != @is_reversed { (a, b) } else { (b, a) }
+      if child == number and parent != child and not absent.has(parent) {
+        parents.push(code("t{parent}"))
+      }
+    }
+
+    entries.push(Entry { code: code("t{number}"), name: "Term {number}", parents })
+  }
+
+  entries
+}
+
+// ## A model
+// This is written from SPEC.md, and calls none of the program's code.
+
+pub fn model_is_within(entries: [Entry], code: Str, top: Str) -> Bool {
+  entry = entries.first_where(each => each.code == code) else return false
+  code == top or entry.parents.any(parent => model_is_within(entries, parent, top))
+}
+
+pub fn model_covers(entries: [Entry], rule: Rule, code: Str) -> Bool {
+  model_is_within(entries, code, rule.code) and (rule.scope == :branch or code == rule.code)
+}
+
+pub fn model_expand(entries: [Entry], definition: [Rule]) -> List<Text> {
+  var codes = List<Text>()
+  for entry in entries {
+    matching = definition.filter(rule => model_covers(entries, rule, entry.code))
+    if not matching.is_empty() and matching.all(rule => rule.action == :include) {
+      codes.push(entry.code)
+    }
+  }
+
+  codes.sorted()
+}

@@ -1,0 +1,119 @@
+// A definition is a list of rules, in any order. This module expands one over a hierarchy.
+import json { Json }
+import ./hierarchy { Code, Hierarchy }
+
+pub type Action = include | exclude
+
+// A branch is a term and everything beneath it.
+pub type Scope = branch | term
+
+pub data Rule is Json { action: Action, scope: Scope, code: Code }
+
+// ## What a definition means
+
+// Whether the rule names the term at this position, or a branch that it's in by way of any parent.
+pub spec fn covers(release: Hierarchy, rule: Rule, at: Int) -> Bool {
+  decreases at
+
+  if not 0 <= at < release.terms.size { return false }
+  release.terms[at].code == rule.code
+    or (rule.scope == :branch
+      and any parent in release.terms[at].parents { parent < at and covers(release, rule, parent) })
+}
+
+pub spec fn is_covered(release: Hierarchy, rules: [Rule], action: Action, at: Int) -> Bool {
+  any rule in rules { rule.action == action and covers(release, rule, at) }
+}
+
+pub spec fn is_in_branch(release: Hierarchy, rules: [Rule], action: Action, at: Int) -> Bool {
+  any rule in rules {
+    rule.action == action and rule.scope == :branch and covers(release, rule, at)
+  }
+}
+
+pub spec fn is_member(release: Hierarchy, rules: [Rule], at: Int) -> Bool {
+  is_covered(release, rules, :include, at) and not is_covered(release, rules, :exclude, at)
+}
+
+// ## Expanding
+// A set of terms is a flag for each position in the hierarchy.
+
+// The terms that rules of this action and scope name. A rule whose code is absent names nothing.
+fn named(release: Hierarchy, rules: [Rule], action: Action, scope: Scope) -> List<Bool> {
+  claim result.size == release.terms.size
+  claim every at, term in release.terms {
+    result[at] == any rule in rules {
+      rule.action == action and rule.scope == scope and rule.code == term.code
+    }
+  }
+
+  var is_named = List.filled(release.terms.size, false)
+  for rule in rules {
+    if rule.action == action and rule.scope == scope and release.find(rule.code) is some(at) {
+      is_named[at] = true
+    }
+  }
+
+  is_named
+}
+
+// The terms in the branches that rules of this action name.
+pub fn in_branches(release: Hierarchy, rules: [Rule], action: Action) -> List<Bool> {
+  claim result.size == release.terms.size
+  claim every at in 0..result.size { result[at] == is_in_branch(release, rules, action, at) }
+
+  is_top = named(release, rules, action, :branch)
+  var is_in = List<Bool>()
+  for at, term in release.terms {
+    invariant is_in.size == at
+    invariant every done in 0..at { is_in[done] == is_in_branch(release, rules, action, done) }
+
+    is_in.push(is_top[at] or term.parents.any(parent => is_in[parent]))
+  }
+
+  is_in
+}
+
+// The terms that rules of this action cover, whether by a branch or by name.
+pub fn covered(release: Hierarchy, rules: [Rule], action: Action) -> List<Bool> {
+  claim result.size == release.terms.size
+  claim every at in 0..result.size { result[at] == is_covered(release, rules, action, at) }
+
+  by_branch = in_branches(release, rules, action)
+  by_name = named(release, rules, action, :term)
+  List.filled_by(release.terms.size, at => by_branch[at] or by_name[at])
+}
+
+// The terms that some rule includes, and that no rule excludes.
+pub fn expand(release: Hierarchy, rules: [Rule]) -> List<Bool> {
+  claim result.size == release.terms.size
+  claim every at in 0..result.size { result[at] == is_member(release, rules, at) }
+
+  is_included = covered(release, rules, :include)
+  is_excluded = covered(release, rules, :exclude)
+  List.filled_by(release.terms.size, at => is_included[at] and not is_excluded[at])
+}
+
+// If any path leads down from an excluded branch to a term, that term stays out, whatever its other
+// parents and the other rules are.
+pub proof fn excluded_stays_out(release: Hierarchy, rules: [Rule], rule: Rule, path: [Size]) {
+  require rules.has(rule), rule.action == :exclude, rule.scope == :branch
+  require leads_down(release, path), release.terms[path[0]].code == rule.code
+  claim not expand(release, rules)[path[path.size - 1]]
+
+  covers_path(release, rule, path, path.size - 1)
+}
+
+spec fn leads_down(release: Hierarchy, path: [Size]) -> Bool {
+  path.size > 0
+    and (every at in path { at < release.terms.size })
+    and every step in 1..path.size { release.terms[path[step]].parents.has(path[step - 1]) }
+}
+
+proof fn covers_path(release: Hierarchy, rule: Rule, path: [Size], step: Int) {
+  require leads_down(release, path), release.terms[path[0]].code == rule.code
+  require rule.scope == :branch, 0 <= step < path.size
+  claim covers(release, rule, path[step])
+
+  if step > 0 { covers_path(release, rule, path, step - 1) }
+}
