@@ -58,6 +58,28 @@ pub fn Hierarchy.add(edit self, entry: Entry) {
   @terms.push(Term { code: entry.code, name: entry.name, parents })
 }
 
+// Whether these flags, one for each term, are set for every parent of a flagged term.
+pub spec fn Hierarchy.holds_ancestors(self, flags: [Bool]) -> Bool {
+  flags.size == @terms.size
+    and every at, term in @terms { every parent in term.parents { flags[parent] or not flags[at] } }
+}
+
+// Flags the terms that are flagged, and those that have a flagged term beneath them.
+pub fn Hierarchy.with_ancestors(self, flags: [Bool]) -> List<Bool> {
+  require flags.size == @terms.size
+  claim @holds_ancestors(result)
+  claim every at in 0..flags.size { result[at] or not flags[at] }
+
+  var raised = copy flags
+  for at, term in reverse @terms {
+    if raised[at] {
+      for parent in term.parents { raised[parent] = true }
+    }
+  }
+
+  raised
+}
+
 // Returns the entries in an order in which they can be added, with each link listed once.
 pub fn parents_first(entries: [Entry]) -> List<Entry> {
   var indexes = Map<Text, Int>()

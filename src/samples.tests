@@ -37,6 +37,16 @@ pub fn definition(text: Str) -> List<Rule> {
   })
 }
 
+// The reverse of `definition`, with the rules in order of their text.
+pub fn written(definition: [Rule]) -> Text {
+  words = definition.map(rule => {
+    sign = if rule.action == :include { "+" } else { "-" }
+    if rule.scope == :branch { "{sign}{rule.code}*" } else { "{sign}{rule.code}" }
+  })
+
+  words.sorted().join(" ")
+}
+
 // The codes of the flagged terms, in order.
 pub fn flagged(release: Hierarchy, flags: [Bool]) -> List<Text> {
   var codes = List<Text>()

@@ -1,0 +1,80 @@
+// Turns a hand-picked set of terms into a definition that expands to exactly that set.
+import ./hierarchy { Hierarchy }
+import ./rules { Rule }
+
+// Returns the proposed rules, with a rule for each single term that they get wrong. The definition
+// is exact whatever is proposed, so a poor proposal can only make it longer.
+pub fn complete(release: Hierarchy, is_picked: [Bool], proposed: [Rule]) -> List<Rule> {
+  require is_picked.size == release.terms.size
+  claim every at in 0..is_picked.size { rules.is_member(release, result, at) == is_picked[at] }
+
+  kept = without_harmful_exclusions(release, is_picked, proposed)
+  is_included = rules.covered(release, kept, :include)
+  is_excluded = rules.covered(release, kept, :exclude)
+
+  var definition = copy kept
+  for at, term in release.terms {
+    invariant every other in 0..is_picked.size {
+      rules.is_covered(release, definition, :include, other)
+        == (is_included[other] or (other < at and is_picked[other]))
+    }
+
+    invariant every other in 0..is_picked.size {
+      rules.is_covered(release, definition, :exclude, other)
+        == (is_excluded[other] or (other < at and is_included[other] and not is_picked[other]))
+    }
+
+    if is_picked[at] and not is_included[at] {
+      definition.push(Rule { action: :include, scope: :term, code: term.code })
+    } else if not is_picked[at] and is_included[at] and not is_excluded[at] {
+      definition.push(Rule { action: :exclude, scope: :term, code: term.code })
+    }
+  }
+
+  definition
+}
+
+// No rule can bring an excluded term back, so this drops each exclusion above a picked term.
+fn without_harmful_exclusions(
+  release: Hierarchy,
+  is_picked: [Bool],
+  proposed: [Rule],
+) -> List<Rule> {
+  require is_picked.size == release.terms.size
+  claim every at in 0..is_picked.size {
+    if is_picked[at] { not rules.is_covered(release, result, :exclude, at) }
+  }
+
+  holds_picked = release.with_ancestors(is_picked)
+  kept = proposed.filter(rule => {
+    rule.action == :include or (release.find(rule.code) is some(top) and not holds_picked[top])
+  })
+
+  prove every rule in kept {
+    every at in 0..is_picked.size {
+      if rule.action == :exclude and is_picked[at] { not rules.covers(release, rule, at) }
+    }
+  } by {
+    spares_flagged(release, holds_picked, rule, at)
+  }
+
+  kept
+}
+
+// A rule whose own term is outside a set that holds all of its ancestors covers none of that set.
+proof fn spares_flagged(release: Hierarchy, flags: [Bool], rule: Rule, at: Int) {
+  require release.holds_ancestors(flags), 0 <= at < flags.size
+  claim if flags[at] and rules.covers(release, rule, at) {
+    any top in 0..flags.size { flags[top] and release.terms[top].code == rule.code }
+  }
+
+  decreases at
+
+  prove every parent in release.terms[at].parents {
+    if flags[parent] and rules.covers(release, rule, parent) {
+      any top in 0..flags.size { flags[top] and release.terms[top].code == rule.code }
+    }
+  } by {
+    spares_flagged(release, flags, rule, parent)
+  }
+}
