@@ -1,10 +1,30 @@
 // Turns a hand-picked set of terms into a definition that expands to exactly that set.
+import ./branches
 import ./hierarchy { Hierarchy }
 import ./rules { Rule }
 
+// Each search may follow this many links, which takes about a second.
+const search_links = 100_000_000
+
+// Returns a short definition of the picked terms.
+pub fn condense(
+  release: Hierarchy,
+  is_picked: [Bool],
+  max_links: Int = search_links,
+) -> List<Rule> {
+  require is_picked.size == release.terms.size
+  claim every at in 0..is_picked.size { rules.is_member(release, result, at) == is_picked[at] }
+
+  first =
+    complete(release, is_picked, branches.propose(release, is_picked, :picked_first, max_links))
+  second =
+    complete(release, is_picked, branches.propose(release, is_picked, :narrowest_first, max_links))
+  if first.size <= second.size { first } else { second }
+}
+
 // Returns the proposed rules, with a rule for each single term that they get wrong. The definition
 // is exact whatever is proposed, so a poor proposal can only make it longer.
-pub fn complete(release: Hierarchy, is_picked: [Bool], proposed: [Rule]) -> List<Rule> {
+fn complete(release: Hierarchy, is_picked: [Bool], proposed: [Rule]) -> List<Rule> {
   require is_picked.size == release.terms.size
   claim every at in 0..is_picked.size { rules.is_member(release, result, at) == is_picked[at] }
 

@@ -1,3 +1,4 @@
+import ./hierarchy { Entry }
 import ./samples { DrawnRelease, DrawnRule, Number }
 
 fn completed(codes: Str, proposed: Str) -> Text {
@@ -25,4 +26,83 @@ test "any proposal is made exact" (
   is_picked = release.terms.map(term => picks.any(number => term.code == "t{number}"))
   definition = complete(release, is_picked, proposed.map(each => each.rule()))
   expect samples.model_expand(entries, definition) == samples.flagged(release, is_picked)
+}
+
+fn condensed(outline: Str, codes: Str, max_links: Int = search_links) -> Text {
+  release = samples.outlined(outline)
+  samples.written(
+    condense(release, release.terms.map(term => codes.words().has(term.code)), max_links)
+  )
+}
+
+const plain_fractures: Str = "fracture skull rib hip arm_fracture ulna radius"
+
+expect condensed(samples.fractures, "") == ""
+expect condensed(samples.fractures, "rib") == "+rib"
+
+expect condensed(samples.fractures, "{plain_fractures} pathological pathological_ulna")
+  == "+fracture*"
+
+expect condensed(samples.fractures, plain_fractures) == "+fracture* -pathological*"
+
+test "a term is excluded alone if something beneath it is picked" {
+  expect condensed(samples.fractures, "{plain_fractures} pathological_ulna")
+    == "+fracture* -pathological"
+}
+
+test "one branch from elsewhere excludes terms that are scattered through the list" {
+  outline = """
+    top; fracture top; open top; arm fracture; leg fracture; rib fracture;
+    open_arm arm open; open_leg leg open; open_rib rib open
+    """
+  expect condensed(outline, "fracture arm leg rib") == "+fracture* -open*"
+}
+
+test "a picked branch isn't passed over for other parents of its children" {
+  outline = """
+    fracture; arm; leg; a fracture arm; b fracture arm; c fracture arm;
+    d fracture leg; e fracture leg; f fracture leg
+    """
+  expect condensed(outline, "fracture a b c d e f") == "+fracture*"
+}
+
+test "a search that runs out of work still gives an exact definition" {
+  expect condensed("a; b a; c b; d c", "a b c d", max_links: 1) == "+a +b +c*"
+}
+
+test "a condensed definition is exact, and no longer than the list" (
+  drawn: DrawnRelease,
+  picks: [Bool; 9],
+) {
+  entries = drawn.entries()
+  release = samples.build(entries)
+  is_picked = picks[..release.terms.size]
+  definition = condense(release, is_picked)
+  expect samples.model_expand(entries, definition) == samples.flagged(release, is_picked)
+  expect definition.size <= is_picked.count(flag => flag)
+}
+
+// Tries every definition of up to `size` more rules from `choices`.
+fn can_define(entries: [Entry], codes: [Text], chosen: [Rule], choices: [Rule], size: Int) -> Bool {
+  if samples.model_expand(entries, chosen) == codes { return true }
+  if size == 0 { return false }
+  for at, rule in choices {
+    if can_define(entries, codes, chosen + [rule], choices[at + 1..], size - 1) { return true }
+  }
+
+  false
+}
+
+test "in a tree, no definition is shorter" (parents: [u8; 7], picks: [Bool; 7]) {
+  var outline = "t0"
+  for number in 1..7 { outline.add("; t{number} t{Int(parents[number]) % number}") }
+  entries = samples.entries(outline)
+  release = samples.build(entries)
+  choices = entries.flat_map(entry => {
+    samples.definition("+{entry.code} +{entry.code}* -{entry.code} -{entry.code}*")
+  })
+
+  size = condense(release, picks).size
+  expect size == 0
+    or not can_define(entries, samples.flagged(release, picks), [], choices, size - 1)
 }

@@ -1,0 +1,169 @@
+// Looks for branch rules that stand in for many single terms. Finding the fewest is a set-cover
+// problem, so this is a greedy search. It only proposes rules, which condense.stet makes exact.
+import graph { Graph }
+import ./hierarchy { Hierarchy }
+import ./rules { Rule }
+
+// The order in which branches are tried. Both go from narrow terms to broad ones.
+// - `narrowest_first` finds the fewest rules if no term has several parents.
+// - `picked_first` tries branches whose own term was picked before the rest. So "fracture" isn't
+//   passed over because "arm disorder" and "leg disorder" have already taken its children.
+pub type Order = narrowest_first | picked_first
+
+// Proposes rules for the picked terms. A very deep or tangled hierarchy can take quadratic time, so
+// after following `max_links` links, this settles for the branches that it has found.
+pub fn propose(release: Hierarchy, is_picked: [Bool], order: Order, max_links: Int) -> List<Rule> {
+  require is_picked.size == release.terms.size
+
+  var search = Search.new(release, is_picked, max_links)
+  search.choose_exclusions()
+  if order == :picked_first {
+    for at in reverse 0..is_picked.size {
+      if is_picked[at] { search.try_branch(at) }
+    }
+  }
+
+  for at in reverse 0..is_picked.size { search.try_branch(at) }
+  search.rules()
+}
+
+// What the search knows of one term.
+type State {
+  is_picked: Bool,
+  is_unwanted: Bool,          // Neither it nor anything beneath it is picked.
+  excluded_by: Size,          // If it's unwanted, the top of the branch to exclude it with.
+  is_included: Bool = false,  // It's in an included branch. This isn't kept for unwanted terms.
+  is_excluded: Bool = false,  // It's in an excluded branch.
+  rule: rules.Action? = none,  // The branch rule that names it.
+  last_walk: Int = 0,
+}
+
+type Search {
+  release: read Hierarchy,
+  parents: Graph,
+  children: Graph,
+  states: List<State>,
+  walk_count: Int = 0,
+  links_left: Int,
+}
+
+fn Search.new(release: Hierarchy, is_picked: [Bool], max_links: Int) -> Search {
+  require is_picked.size == release.terms.size
+
+  holds_picked = release.with_ancestors(is_picked)
+  parents = Graph.of(release.terms, (links, term) => {
+    for parent in term.parents { links.add(parent) }
+  })
+
+  children = parents.reversed()
+  states = List.filled_by(is_picked.size, at => {
+    State { is_picked: is_picked[at], is_unwanted: not holds_picked[at], excluded_by: at }
+  })
+
+  Search { release, parents, children, states, links_left: max_links }
+}
+
+type Direction = up | down
+
+// Returns the terms that can be reached from `start`, each once, beginning with itself. The walk
+// goes on past a term only if `passes` is true of it.
+fn Search.walk(edit self, start: Size, direction: Direction, passes: fn(State) -> Bool) -> List<Size> {
+  @walk_count += 1
+  var reached: List<Size> = [start], done = 0
+  while done < reached.size {
+    at = reached[done]
+    done += 1
+    if not passes(@states[at]) { continue }
+
+    neighbors = if direction == :up { @parents.successors(at) } else { @children.successors(at) }
+    @links_left -= neighbors.size
+    for next in neighbors {
+      if @states[next].last_walk != @walk_count {
+        @states[next].last_walk = @walk_count
+        reached.push(next)
+      }
+    }
+  }
+
+  reached
+}
+
+// Chooses the branch to exclude each unwanted term with. That's the one that has the most unwanted
+// children of picked terms, so one rule for "lesion" can take out every pathological fracture. A
+// tie goes to the narrower branch, which will take fewer terms of a later release by surprise.
+fn Search.choose_exclusions(edit self) {
+  var scores = List.filled(@states.size, 0)
+  for at in 0..@states.size {
+    if @links_left <= 0 { break }
+    if @states[at].is_unwanted and @parents.successors(at).any(parent => @states[parent].is_picked) {
+      for above in @walk(at, :up, state => state.is_unwanted) { scores[above] += 1 }
+    }
+  }
+
+  for at in 0..@states.size {
+    for parent in @parents.successors(at) {
+      candidate = @states[parent].excluded_by
+      if @states[parent].is_unwanted and scores[candidate] > scores[@states[at].excluded_by] {
+        @states[at].excluded_by = candidate
+      }
+    }
+  }
+}
+
+// Includes the branch at `top`, if that takes fewer rules than it replaces.
+fn Search.try_branch(edit self, top: Size) {
+  if @links_left <= 0 or @states[top].is_unwanted or @states[top].is_included { return }
+
+  reached = @walk(top, :down, state => not state.is_unwanted and not state.is_included)
+  if @rules_saved(reached) <= 0 { return }
+
+  for at in reached {
+    if @states[at].is_unwanted {
+      if not @states[at].is_excluded { @exclude_branch(@states[at].excluded_by) }
+    } else {
+      @states[at].is_included = true
+      @states[at].rule = none
+    }
+  }
+
+  @states[top].rule = :include
+}
+
+// How much shorter the definition would be with one rule for the branch that reached these terms.
+fn Search.rules_saved(self, reached: [Size]) -> Int {
+  var replaced = 0, excluded_terms = 0, excluded_branches = Set<Size>()
+  for at in reached {
+    state = @states[at]
+    if state.is_unwanted {
+      if not state.is_excluded { excluded_branches.add(state.excluded_by) }
+    } else if state.is_included {
+      if state.rule is not none { replaced += 1 }
+    } else if state.is_picked {
+      replaced += 1
+    } else {
+      excluded_terms += 1
+    }
+  }
+
+  replaced - (1 + excluded_terms + excluded_branches.size)
+}
+
+fn Search.exclude_branch(edit self, top: Size) {
+  for at in @walk(top, :down, state => not state.is_excluded) {
+    @states[at].is_excluded = true
+    @states[at].rule = none
+  }
+
+  @states[top].rule = :exclude
+}
+
+fn Search.rules(self) -> List<Rule> {
+  var found = List<Rule>()
+  for at, state in @states {
+    if state.rule is some(action) {
+      found.push(Rule { action, scope: :branch, code: @release.terms[at].code })
+    }
+  }
+
+  found
+}
