@@ -1,0 +1,201 @@
+// What a later release does to a list: which terms enter, which leave, and why.
+import json { Json }
+import ./hierarchy { Code, Hierarchy }
+import ./rules { Action, Rule }
+
+// A link that only one of two releases has. There it leads into a branch that a rule includes or
+// excludes, and `action` says which.
+pub data Link { child: Code, parent: Code, action: Action }
+
+pub type Cause = link_added(Link) | link_removed(Link) | term_added | term_removed
+
+// A term that enters a list, or leaves it.
+pub data Move { code: Code, name: Text, causes: List<Cause> }
+pub data Differences { entering: List<Move>, leaving: List<Move> }
+
+pub Cause is Json { tag = :member("change") }
+pub Move is Json
+
+// ## What a report has to say
+
+pub spec fn is_listed(release: Hierarchy, definition: [Rule], code: Str) -> Bool {
+  release.find(code) is some(at) and rules.is_member(release, definition, at)
+}
+
+// Whether only `here` has the link, and it's on a path from the term at `at` up to a rule's branch.
+pub spec fn is_cut(
+  here: Hierarchy,
+  there: Hierarchy,
+  definition: [Rule],
+  at: Int,
+  link: Link,
+) -> Bool {
+  here.has_link(link.child, link.parent)
+    and not there.has_link(link.child, link.parent)
+    and here.is_within(at, link.child)
+    and here.find(link.parent) is some(parent)
+    and rules.is_in_branch(here, definition, link.action, parent)
+}
+
+pub spec fn explains(
+  earlier: Hierarchy,
+  later: Hierarchy,
+  definition: [Rule],
+  code: Str,
+  cause: Cause,
+) -> Bool {
+  match cause {
+    :link_added(link) =>
+      later.find(code) is some(at) and is_cut(later, earlier, definition, at, link)
+    :link_removed(link) =>
+      earlier.find(code) is some(at) and is_cut(earlier, later, definition, at, link)
+    :term_added => earlier.find(code) is none and later.find(code) is not none
+    :term_removed => earlier.find(code) is not none and later.find(code) is none
+  }
+}
+
+pub spec fn is_explained(
+  earlier: Hierarchy,
+  later: Hierarchy,
+  definition: [Rule],
+  move: Move,
+) -> Bool {
+  move.causes.size > 0
+    and every cause in move.causes { explains(earlier, later, definition, move.code, cause) }
+}
+
+// ## Comparing
+
+// Returns the terms that enter and leave, each in order of their codes.
+pub fn compare(earlier: Hierarchy, later: Hierarchy, definition: [Rule]) -> Differences {
+  claim every code: Text {
+    result.entering.any(move => move.code == code)
+      == (is_listed(later, definition, code) and not is_listed(earlier, definition, code))
+  }
+
+  claim every code: Text {
+    result.leaving.any(move => move.code == code)
+      == (is_listed(earlier, definition, code) and not is_listed(later, definition, code))
+  }
+
+  claim every move in result.entering { is_explained(earlier, later, definition, move) }
+  claim every move in result.leaving { is_explained(earlier, later, definition, move) }
+
+  Differences {
+    entering: moves(later, earlier, definition, :entering),
+    leaving: moves(earlier, later, definition, :leaving),
+  }
+}
+
+type Way = entering | leaving
+
+// The terms that are listed in `inside` and not in `outside`. Such a term is missing from
+// `outside`, or has no path to an included branch there, or has one to an excluded branch.
+fn moves(inside: Hierarchy, outside: Hierarchy, definition: [Rule], way: Way) -> List<Move> {
+  claim every code: Text {
+    result.any(move => move.code == code)
+      == (is_listed(inside, definition, code) and not is_listed(outside, definition, code))
+  }
+
+  claim every move in result {
+    if way == :entering {
+      is_explained(outside, inside, definition, move)
+    } else {
+      is_explained(inside, outside, definition, move)
+    }
+  }
+
+  is_inside = rules.expand(inside, definition)
+  is_outside = rules.expand(outside, definition)
+  is_included_outside = rules.covered(outside, definition, :include)
+  including = cuts(inside, outside, definition, :include)
+  excluding = cuts(outside, inside, definition, :exclude)
+
+  var found = List<Move>()
+  for at, term in inside.terms {
+    if not is_inside[at] { continue }
+    causes: List<Cause> = match outside.find(term.code) {
+      none => [way.of_term()] + including[at].map(link => way.of_inside(link))
+      some(other) if is_outside[other] => continue
+      some(other) if is_included_outside[other] =>
+        excluding[other].map(link => way.of_outside(link))
+      some(other) => including[at].map(link => way.of_inside(link))
+        + excluding[other].map(link => way.of_outside(link))
+    }
+
+    found.push(Move { code: term.code, name: term.name, causes })
+  }
+
+  found.sort_by(move => move.code[..])
+  found
+}
+
+// The cause when only the inside has a term, when only it has a link, and when only the outside
+// has.
+fn Way.of_term(self) -> Cause {
+  if self == :entering { :term_added } else { :term_removed }
+}
+
+fn Way.of_inside(self, link: Link) -> Cause {
+  if self == :entering { :link_added(link) } else { :link_removed(link) }
+}
+
+fn Way.of_outside(self, link: Link) -> Cause {
+  if self == :entering { :link_removed(link) } else { :link_added(link) }
+}
+
+// For each term that's in a branch of this action `here` but not `there`, returns the links that
+// `there` lacks. Each parent in such a branch gives one: the link to it, or else the nearest above.
+fn cuts(here: Hierarchy, there: Hierarchy, definition: [Rule], action: Action) -> List<List<Link>> {
+  claim result.size == here.terms.size
+  claim every at in 0..result.size { are_cuts(here, there, definition, action, at, result[at]) }
+
+  is_in_here = rules.in_branches(here, definition, action)
+  is_in_there = rules.in_branches(there, definition, action)
+  var all = List<List<Link>>()
+  for at, term in here.terms {
+    invariant all.size == at
+    invariant every done in 0..at { are_cuts(here, there, definition, action, done, all[done]) }
+
+    var links = List<Link>()
+    if is_in_here[at] and not (there.find(term.code) is some(other) and is_in_there[other]) {
+      for index, parent in term.parents {
+        invariant every link in links { is_cut(here, there, definition, at, link) }
+        invariant if links.is_empty() {
+          every earlier in term.parents[..index] { not is_in_here[earlier] }
+        }
+
+        if not is_in_here[parent] { continue }
+        parent_code = here.terms[parent].code
+        if not there.has_link(term.code, parent_code) {
+          links.push(Link { child: term.code, parent: parent_code, action })
+        } else {
+          // `there` kept this link but lost the term, so it lost the parent too.
+          prove all[parent].size > 0
+          links.push_unique(all[parent][0])
+        }
+      }
+    }
+
+    all.push(links)
+  }
+
+  all
+}
+
+spec fn are_cuts(
+  here: Hierarchy,
+  there: Hierarchy,
+  definition: [Rule],
+  action: Action,
+  at: Int,
+  links: [Link],
+) -> Bool {
+  0 <= at < here.terms.size
+    and (every link in links { is_cut(here, there, definition, at, link) })
+    and if there.find(here.terms[at].code) is some(other) {
+      links.size > 0
+        or not rules.is_in_branch(here, definition, action, at)
+        or rules.is_in_branch(there, definition, action, other)
+    }
+}

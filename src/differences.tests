@@ -1,0 +1,118 @@
+import ./hierarchy { Entry }
+import ./samples { DrawnRelease, DrawnRule }
+
+fn Cause.described(self) -> Text {
+  match self {
+    :link_added(link) => "added {link.child}>{link.parent} ({link.action})"
+    :link_removed(link) => "removed {link.child}>{link.parent} ({link.action})"
+    :term_added => "new"
+    :term_removed => "retired"
+  }
+}
+
+fn Move.described(self) -> Text {
+  "{@code}: {@causes.map(cause => cause.described()).join(", ")}"
+}
+
+fn report(definition: Str, earlier: Str, later: Str) -> List<Text> {
+  found =
+    compare(samples.outlined(earlier), samples.outlined(later), samples.definition(definition))
+  found.entering.map(move => "+{move.described()}")
+    + found.leaving.map(move => "-{move.described()}")
+}
+
+test "a branch that moves brings its terms along, and each is blamed on the one link" {
+  (apart, joined) = ("a; x; b x; c b", "a; x; b x a; c b")
+  expect report("+a*", apart, joined) == ["+b: added b>a (include)", "+c: added b>a (include)"]
+  expect report("+a*", joined, apart) == ["-b: removed b>a (include)", "-c: removed b>a (include)"]
+}
+
+test "a link outside the included branch can take a term out, or let it in" {
+  (apart, joined) = ("a; x; y; b a y", "a; x; y x; b a y")
+  expect report("+a* -x*", apart, joined) == ["-b: added y>x (exclude)"]
+  expect report("+a* -x*", joined, apart) == ["+b: removed y>x (exclude)"]
+}
+
+test "a term that keeps another path doesn't move" {
+  expect report("+a*", "a; b a; c a; d b c", "a; b a; c a; d c") == []
+  expect report("+a* -x*", "a; x; y x; b a x y", "a; x; y x; b a y") == []
+}
+
+test "a term that loses two paths is given both links" {
+  expect report("+a*", "a; b a; c a; d b c", "a; b a; c; d c")
+    == ["-c: removed c>a (include)", "-d: removed d>b (include), removed c>a (include)"]
+}
+
+test "a term that moves from an excluded branch to an included one is given both links" {
+  expect report("+a* -x*", "a; x; b x", "a; x; b a")
+    == ["+b: added b>a (include), removed b>x (exclude)"]
+}
+
+test "a link isn't blamed if a rule included the term by name all along" {
+  expect report("+a* +b -x*", "a; x; b x", "a; x; b a") == ["+b: removed b>x (exclude)"]
+}
+
+test "new and retired terms" {
+  expect report("+a*", "a; b a", "a; c a")
+    == ["+c: new, added c>a (include)", "-b: retired, removed b>a (include)"]
+  expect report("+b", "a; b a", "a") == ["-b: retired"]
+  expect report("+a* -x*", "a; x", "a; x; b a x") == []
+}
+
+test "retiring the top of an excluded branch lets its terms in" {
+  expect report("+a* -x*", "a; x a; b x", "a; b a") == ["+b: removed b>x (exclude)"]
+}
+
+// Whether only `here` has the link, and it leads from the term to a branch that a rule names.
+fn model_is_cut(here: [Entry], there: [Entry], definition: [Rule], code: Str, link: Link) -> Bool {
+  here.any(entry => entry.code == link.child and entry.parents.has(link.parent))
+    and not there.any(entry => entry.code == link.child and entry.parents.has(link.parent))
+    and samples.model_is_within(here, code, link.child)
+    and definition.any(
+      rule => rule.action == link.action and samples.model_covers(here, rule, link.parent)
+    )
+}
+
+fn expect_moves(moves: [Move], inside: [Entry], outside: [Entry], definition: [Rule], way: Way) {
+  listed_outside = samples.model_expand(outside, definition)
+  expect moves.map(move => "{move.code}")
+    == samples.model_expand(inside, definition).filter(code => not listed_outside.has(code))
+
+  for move in moves {
+    expect not move.causes.is_empty()
+    for cause in move.causes {
+      is_inside = (cause is :link_added(_) | :term_added) == (way == :entering)
+      expect match cause {
+        :term_added | :term_removed => is_inside and outside.all(entry => entry.code != move.code)
+        :link_added(link) | :link_removed(link) if is_inside =>
+          link.action == :include and model_is_cut(inside, outside, definition, move.code, link)
+        :link_added(link) | :link_removed(link) =>
+          link.action == :exclude and model_is_cut(outside, inside, definition, move.code, link)
+      }
+    }
+  }
+}
+
+// The later release is the earlier one with a few edits, or else one that has nothing to do with
+// it.
+test "a report agrees with the model" (
+  first: DrawnRelease,
+  edits: DrawnRelease,
+  dropped: samples.Number?,
+  drawn_rules: List<DrawnRule>,
+) {
+  second = match dropped {
+    some(count) => DrawnRelease {
+      links: first.links[min(count, first.links.size)..] + edits.links.first_items(3),
+      absent: edits.absent,
+      is_reversed: first.is_reversed,
+    }
+    none => edits
+  }
+
+  (earlier, later) = (first.entries(), second.entries())
+  definition = drawn_rules.first_items(4).map(each => each.rule())
+  found = compare(samples.build(earlier), samples.build(later), definition)
+  expect_moves(found.entering, later, earlier, definition, :entering)
+  expect_moves(found.leaving, earlier, later, definition, :leaving)
+}
