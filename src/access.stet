@@ -80,3 +80,19 @@ pub fn vocabularies() -> sql.Rows<Vocabularies> { Vocabularies.rows().read_only(
 pub fn writable_vocabularies(_: Terminologist) -> sql.Writable<Vocabularies, sql.Everyone> {
   Vocabularies.rows()
 }
+
+pub type Releases {}
+Releases is tables.Shared { name = "release" }
+
+pub fn releases() -> sql.Rows<Releases> { Releases.rows().read_only() }
+
+pub fn writable_releases(_: Terminologist) -> sql.Writable<Releases, sql.Everyone> {
+  Releases.rows()
+}
+
+pub type Terms {}
+Terms is tables.Shared { name = "term" }
+
+pub fn terms() -> sql.Rows<Terms> { Terms.rows().read_only() }
+
+pub fn writable_terms(_: Terminologist) -> sql.Writable<Terms, sql.Everyone> { Terms.rows() }

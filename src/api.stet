@@ -1,7 +1,10 @@
 // What all of the routes have in common.
+import error
 import json { Json }
 import sql { Row }
+import server/http
 import server/owned
+import ./hierarchy { Code }
 
 pub type Name = Text where 1 <= it.char_count() <= 200
 
@@ -10,3 +13,17 @@ pub data Added is Json, Row { id: Int }
 
 // Reads a page's `after` and `limit` from the query string.
 pub type Paging = owned.Wanted<100>
+
+// Returns `refusal` with the terms that it's about, which go in the reply but not in the log.
+pub fn about_terms(take refusal: error.Error, codes: [Code]) -> error.Error {
+  error.with_sentence(refusal, "terms", codes.map(code => ("code", "{code}")))
+}
+
+data TermsRefusal is Json { error: Text, code: Text, terms: List<Text> }
+
+// Makes the response for every failure.
+pub fn errors(request: http.Request, e: error.Error) -> http.Response {
+  (_, values) = e.sentence() else return http.json_errors(request, e)
+  terms = values.map(((_, code)) => code)
+  http.json(e.status, json.encode(TermsRefusal { error: e.public_message(), code: e.code, terms }))
+}

@@ -30,10 +30,10 @@ pub fn propose(release: Hierarchy, is_picked: [Bool], order: Order, max_links: I
 // What the search knows of one term.
 type State {
   is_picked: Bool,
-  is_unwanted: Bool,          // Neither it nor anything beneath it is picked.
-  excluded_by: Size,          // If it's unwanted, the top of the branch to exclude it with.
-  is_included: Bool = false,  // It's in an included branch. This isn't kept for unwanted terms.
-  is_excluded: Bool = false,  // It's in an excluded branch.
+  is_unwanted: Bool,           // Neither it nor anything beneath it is picked.
+  excluded_by: Size,           // If it's unwanted, the top of the branch to exclude it with.
+  is_included: Bool = false,   // It's in an included branch. This isn't kept for unwanted terms.
+  is_excluded: Bool = false,   // It's in an excluded branch.
   rule: rules.Action? = none,  // The branch rule that names it.
   last_walk: Int = 0,
 }
@@ -67,7 +67,12 @@ type Direction = up | down
 
 // Returns the terms that can be reached from `start`, each once, beginning with itself. The walk
 // goes on past a term only if `passes` is true of it.
-fn Search.walk(edit self, start: Size, direction: Direction, passes: fn(State) -> Bool) -> List<Size> {
+fn Search.walk(
+  edit self,
+  start: Size,
+  direction: Direction,
+  passes: fn(State) -> Bool,
+) -> List<Size> {
   @walk_count += 1
   var reached: List<Size> = [start], done = 0
   while done < reached.size {
@@ -95,7 +100,8 @@ fn Search.choose_exclusions(edit self) {
   var scores = List.filled(@states.size, 0)
   for at in 0..@states.size {
     if @links_left <= 0 { break }
-    if @states[at].is_unwanted and @parents.successors(at).any(parent => @states[parent].is_picked) {
+    if @states[at].is_unwanted
+        and @parents.successors(at).any(parent => @states[parent].is_picked) {
       for above in @walk(at, :up, state => state.is_unwanted) { scores[above] += 1 }
     }
   }

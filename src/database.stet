@@ -1,5 +1,6 @@
 // The tables. `stet test` checks every statement in the program against them.
 import server/db
+import server/db_rules
 import server/idempotency_sql
 
 pub type Migrations {}
@@ -27,5 +28,28 @@ pub Migrations is db.Schema {
       "create_vocabulary",
       "create table vocabulary (id bigserial primary key, name text not null unique)",
     ),
+    db.step(
+      "create_release",
+      """
+        create table release (
+          id bigserial primary key,
+          vocabulary_id bigint not null references vocabulary,
+          label text not null,
+          term_count bigint not null,
+          loaded_at timestamptz not null default now(),
+          unique (vocabulary_id, label));
+        create table term (
+          release_id bigint not null references release,
+          position bigint not null,
+          code text collate "C" not null,
+          name text not null,
+          parents text[] not null,
+          primary key (release_id, position),
+          unique (release_id, code))
+        """,
+    ),
+    db_rules.on_update("release_is_final", "release", "false"),
+    db_rules.on_update("term_is_final", "term", "false"),
+    db_rules.on_delete("term_is_kept", "term", "false"),
   ]
 }

@@ -9,9 +9,10 @@ pub type Code = Text
     it.bytes.all(byte => byte is '!'..='~'), "must be printable ASCII, with no spaces"
 
 pub type TermName = Text where 1 <= it.char_count() <= 4096
+pub type Parents = List<Code> where it.size <= 100, "can't have more than 100 codes"
 
 // A term as it's loaded and stored, which names its parents by their codes.
-pub data Entry is Json, Row { code: Code, name: TermName, parents: List<Code> = [] }
+pub data Entry is Json, Row { code: Code, name: TermName, parents: Parents = [] }
 
 // A term in a Hierarchy, which names its parents by their positions.
 pub data Term { code: Code, name: Text, parents: List<Size> }
@@ -52,7 +53,8 @@ pub spec fn Hierarchy.is_within(self, at: Int, top: Str) -> Bool {
   decreases at
 
   if not 0 <= at < @terms.size { return false }
-  @terms[at].code == top or any parent in @terms[at].parents { parent < at and @is_within(parent, top) }
+  @terms[at].code == top
+    or any parent in @terms[at].parents { parent < at and @is_within(parent, top) }
 }
 
 // Adds a term whose parents have all been added.
@@ -72,8 +74,9 @@ pub fn Hierarchy.add(edit self, entry: Entry) {
 
 // Whether these flags, one for each term, are set for every parent of a flagged term.
 pub spec fn Hierarchy.holds_ancestors(self, flags: [Bool]) -> Bool {
-  flags.size == @terms.size
-    and every at, term in @terms { every parent in term.parents { flags[parent] or not flags[at] } }
+  flags.size == @terms.size and every at, term in @terms {
+    every parent in term.parents { flags[parent] or not flags[at] }
+  }
 }
 
 // Flags the terms that are flagged, and those that have a flagged term beneath them.

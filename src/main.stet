@@ -10,12 +10,15 @@ import server/db { Db, Tx }
 import server/http
 import ./access { Role }
 import ./accounts
+import ./api
 import ./database
+import ./releases
 import ./vocabularies
 
 fn add_routes(edit router: http.Router<Text>) {
   accounts.add_routes(edit router)
   vocabularies.add_routes(edit router)
+  releases.add_routes(edit router)
   router.health("/healthz", () => true)
 }
 
@@ -49,7 +52,7 @@ fn main() {
         port,
         http_config,
         request => access.sign_in(request, admin_token),
-        http.json_errors,
+        api.errors,
         add_routes,
       )
     }

@@ -1,9 +1,11 @@
 // These tests run the real server beside an empty database, on a simulated network and clock.
 import json
 import keys { FakeKeys }
+import sql
 import server/db { Schema }
 import server/scenarios { Reply, TestClient, anonymous, as_user }
 import server/test_db
+import ./samples
 
 with scenarios
 
@@ -50,5 +52,116 @@ test "a terminologist adds a vocabulary, under a name of its own" {
     expect terminologist.post("/vocabularies", body).status() == 201
     expect terminologist.post("/vocabularies", body).text_at("code") == "name_taken"
     expect author.get("/vocabularies").json_at("items") == `[{"id":1,"name":"Invented"}]`
+  })
+}
+
+// ## Releases
+
+// One account of each role, and a vocabulary whose id is 1.
+type Team { terminologist: TestClient, author: TestClient, reviewer: TestClient }
+
+fn Team.new() -> Team {
+  terminologist = add_account(:terminologist)
+  expect terminologist.post("/vocabularies", `{"name":"Invented"}`).status() == 201
+  Team { terminologist, author: add_account(:author), reviewer: add_account(:reviewer) }
+}
+
+fn release_body(label: Str, outline: Str) -> Text {
+  json.object().put("label", label).put("terms", samples.entries(outline)).finish()
+}
+
+fn Team.try_load(self, label: Str, outline: Str, vocabulary: Int = 1) -> Reply {
+  @terminologist.post("/vocabularies/{vocabulary}/releases", release_body(label, outline))
+}
+
+fn Team.load(self, label: Str, outline: Str) -> Int { @try_load(label, outline).int_at("id") }
+
+// The codes in a list of terms in a reply, as in "rib skull".
+fn codes_at(reply: Reply, path: Str) -> Text {
+  List.filled_by(reply.int_at("{path}.size"), at => reply.text_at("{path}.{at}.code")).join(" ")
+}
+
+fn refusal(reply: Reply) -> Text { "{reply.status()} {reply.text_at("code")}" }
+
+test "a release can be browsed by code, parent and name" {
+  with_server(() => {
+    team = Team()
+    id = team.load("2026", samples.fractures)
+    expect team.author.get("/releases/{id}").int_at("term_count") == 18
+    expect team.author.get("/vocabularies/1/releases").text_at("items.0.label") == "2026"
+
+    terms = "/releases/{id}/terms"
+    expect team.author.get("{terms}?code=pathological").json_at("items")
+      == `[{"code":"pathological","name":"The term pathological","parents":["fracture","lesion"]}]`
+    expect codes_at(team.author.get("{terms}?parent=lesion"), "items") == "cyst pathological tumor"
+    expect codes_at(team.author.get("{terms}?name=%25"), "items") == ""
+
+    page = team.author.get("{terms}?name=ULNA&limit=1")
+    expect codes_at(page, "items") == "pathological_ulna"
+    expect codes_at(team.author.get("{terms}?name=ULNA&after={page.text_at("next")}"), "items")
+      == "ulna"
+
+    for path in ["/releases/9", "/releases/9/terms", "/vocabularies/9/releases"] {
+      expect team.author.get(path).status() == 404
+    }
+  })
+}
+
+test "a flawed release is refused whole, with the terms at fault" {
+  with_server(() => {
+    team = Team()
+    for (outline, expected, terms) in [
+      ("a; b a; a", "422 duplicate_code", `["a"]`),
+      ("a; b c", "422 unknown_parent", `["c"]`),
+      ("top; a top b; b a", "422 cycle", `["a","b"]`),
+    ] {
+      reply = team.try_load("2026", outline)
+      expect refusal(reply) == expected and reply.json_at("terms") == terms
+    }
+
+    expect team.try_load("2026", "").status() == 400
+    expect team.try_load("2026", "a", vocabulary: 9).status() == 404
+
+    parents = List.filled(101, `"a"`).join(",")
+    crowded = `{"label":"2026","terms":[{"code":"b","name":"B","parents":[PARENTS]}]}`
+    expect team.terminologist.post("/vocabularies/1/releases", crowded.replace("PARENTS", parents))
+        .status()
+      == 400
+
+    // Postgres can't store this name, which is only found after the release's row is added.
+    with_nul = `{"label":"2026","terms":[{"code":"a","name":"A"},{"code":"b","name":"\u0000"}]}`
+    expect team.terminologist.post("/vocabularies/1/releases", with_nul).status() == 400
+    expect team.author.get("/vocabularies/1/releases").int_at("items.size") == 0
+
+    _ = team.load("2026", "a")
+    expect refusal(team.try_load("2026", "b")) == "409 label_taken"
+  })
+}
+
+test "a release is loaded once and whole, whatever fails" {
+  with_server(() => {
+    loader = Team().terminologist.with_header("idempotency-key", "k")
+    body = release_body("2026", "a; b a; c b")
+    _ = simulate(() => loader.post("/vocabularies/1/releases", body))
+    id = loader.post("/vocabularies/1/releases", body).int_at("id")
+    expect loader.get("/vocabularies/1/releases").int_at("items.size") == 1
+    expect codes_at(loader.get("/releases/{id}/terms"), "items") == "a b c"
+  })
+}
+
+// Sends a statement straight to the database, as a faulty route might, and says why it was refused.
+fn objection(statement: sql.Statement) -> Text {
+  with db.Pool = db.new_pool(), db.Db = test_db.of_scene() {
+    db.transaction(tx => tx.execute(statement)) catch e { return e.operator_message() }
+    "none"
+  }
+}
+
+test "the database refuses to change a release" {
+  with_server(() => {
+    _ = Team().load("2026", "a; b a")
+    expect objection("update release set term_count = 1").contains("release_is_final")
+    expect objection("update term set parents = array[]::text[]").contains("term_is_final")
+    expect objection("delete from term where code = 'b'").contains("term_is_kept")
   })
 }

@@ -78,7 +78,7 @@ pub fn DrawnRelease.entries(self) -> List<Entry> {
     for (a, b) in @links {
       (child, parent) = if (a > b) != @is_reversed { (a, b) } else { (b, a) }
       if child == number and parent != child and not absent.has(parent) {
-        parents.push(code("t{parent}"))
+        parents.push_unique(code("t{parent}"))
       }
     }
 

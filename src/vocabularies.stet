@@ -28,3 +28,7 @@ data Vocabulary is Json, Row { id: Int, name: Text }
 fn list_vocabularies(_: SignedIn<Text>, paging: Paging) -> Page<Vocabulary> {
   db.page<Vocabulary>(access.vocabularies(), "id", paging.page())
 }
+
+pub fn check_exists(edit tx: Tx, id: Int) {
+  _ = error.found(tx.find<Vocabulary>(access.vocabularies(), id))
+}

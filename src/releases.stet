@@ -1,0 +1,105 @@
+// The routes for a vocabulary's releases. A release is loaded in one request, and never changes.
+import error
+import json { Json }
+import sql { Row }
+import server/db { Page, Tx }
+import server/http { Created, SignedIn }
+import server/verbs { Verbs }
+import ./access { Terminologist }
+import ./api { Added, Name, Paging }
+import ./hierarchy { Code, Entry, Flaw }
+import ./vocabularies
+
+pub fn add_routes(edit router: http.Router<Text>) {
+  loading = http.Options { max_body: 128 << 20, memory: 2 << 30, cpu: 30s, time_limit: 10m }
+  router.with(loading, group => group.change("POST /vocabularies/:id/releases", add_release))
+  router.query("GET /vocabularies/:id/releases", list_releases)
+  router.read("GET /releases/:id", show_release)
+  router.query("GET /releases/:id/terms", list_terms)
+}
+
+// Of two releases of a vocabulary, the later has the higher id.
+pub data Release is Json, Row {
+  id: Int,
+  vocabulary_id: Int,
+  label: Text,
+  term_count: Int,
+  loaded_at: Moment,
+}
+
+// ## Loading
+
+pub const max_terms = 1_000_000
+
+type Entries = List<Entry> where 1 <= it.size <= max_terms, "must have 1 to 1,000,000 terms"
+data NewRelease is Json { label: Name, terms: Entries }
+
+// Positions count from 0, and a term's parents come before it.
+data TermRow is Row { release_id: Int, position: Int, code: Text, name: Text, parents: List<Code> }
+
+fn add_release(caller: Terminologist, edit tx: Tx, id: Int, new: NewRelease) -> Created<Added> {
+  vocabularies.check_exists(edit tx, id)
+  entries = hierarchy.parents_first(new.terms) catch flaw { fail refusal(flaw) }
+  added = tx.execute_one<Added>("""
+    insert into {access.writable_releases(caller)} (vocabulary_id, label, term_count)
+    values ({id}, {new.label}, {entries.size})
+    on conflict (vocabulary_id, label) do nothing returning id
+    """)
+    else fail error.conflict("a release of this vocabulary has that label", code: "label_taken")
+
+  var rows = List<TermRow>()
+  for position, entry in take entries {
+    rows.push(TermRow {
+      release_id: added.id,
+      position,
+      code: entry.code,
+      name: entry.name,
+      parents: entry.parents,
+    })
+  }
+
+  _ = tx.insert_all(access.writable_terms(caller), rows)
+  Created(added)
+}
+
+fn refusal(flaw: Flaw) -> error.Error {
+  match flaw {
+    :duplicate_code(code) =>
+      api.about_terms(error.new(422, "two terms have this code", code: "duplicate_code"), [code])
+    :unknown_parent(code) =>
+      api.about_terms(error.new(422, "this parent isn't a term", code: "unknown_parent"), [code])
+    :cycle(codes) =>
+      api.about_terms(error.new(422, "these terms are beneath themselves", code: "cycle"), codes)
+  }
+}
+
+// ## Browsing
+
+fn list_releases(_: SignedIn<Text>, edit tx: Tx, id: Int, paging: Paging) -> Page<Release> {
+  vocabularies.check_exists(edit tx, id)
+  tx.page<Release>(access.releases().where("vocabulary_id = {id}"), "id", paging.page())
+}
+
+fn show_release(_: SignedIn<Text>, id: Int) -> Release {
+  error.found(db.one<Release>("select * from {access.releases()} where id = {id}"))
+}
+
+data TermFilter is http.Query { code: Code? = none, parent: Code? = none, name: Name? = none }
+
+fn list_terms(
+  _: SignedIn<Text>,
+  edit tx: Tx,
+  id: Int,
+  filter: TermFilter,
+  paging: Paging,
+) -> Page<Entry> {
+  _ = error.found(tx.find<Release>(access.releases(), id))
+  var rows = access.terms().where("release_id = {id}")
+  if filter.code is some(code) { rows = rows.where("code = {code}") }
+  if filter.parent is some(parent) { rows = rows.where("{parent} = any(parents)") }
+  if filter.name is some(part) {
+    rows = rows.where("name ilike '%' || {db.escape_like(part)} || '%'")
+  }
+
+  tx.page<Entry>(rows, "code", paging.page())
+}
