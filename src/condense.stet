@@ -1,17 +1,33 @@
 // Turns a hand-picked set of terms into a definition that expands to exactly that set.
 import ./branches
-import ./hierarchy { Hierarchy }
+import ./hierarchy { Code, Hierarchy }
 import ./rules { Rule }
 
 // Each search may follow this many links, which takes about a second.
 const search_links = 100_000_000
 
-// Returns a short definition of the picked terms.
-pub fn condense(
-  release: Hierarchy,
-  is_picked: [Bool],
-  max_links: Int = search_links,
-) -> List<Rule> {
+// Returns a short definition that expands to exactly these codes, or none if one isn't a term.
+pub fn of_codes(release: Hierarchy, codes: [Code]) -> List<Rule>? {
+  claim (result is not none) == codes.all(code => release.find(code) is not none)
+  claim if result is some(definition) {
+    every code: Text {
+      rules.is_listed(release, definition, code) == codes.any(each => each == code)
+    }
+  }
+
+  var is_picked = List.filled(release.terms.size, false)
+  for index, code in codes {
+    invariant every at in 0..is_picked.size {
+      is_picked[at] == codes[..index].has(release.terms[at].code)
+    }
+
+    is_picked[try release.find(code)] = true
+  }
+
+  condense(release, is_picked)
+}
+
+fn condense(release: Hierarchy, is_picked: [Bool], max_links: Int = search_links) -> List<Rule> {
   require is_picked.size == release.terms.size
   claim every at in 0..is_picked.size { rules.is_member(release, result, at) == is_picked[at] }
 

@@ -1,7 +1,7 @@
 // What a later release does to a list: which terms enter, which leave, and why.
 import json { Json }
 import ./hierarchy { Code, Hierarchy }
-import ./rules { Action, Rule }
+import ./rules { Action, Rule, is_listed }
 
 // A link that only one of two releases has. There it leads into a branch that a rule includes or
 // excludes, and `action` says which.
@@ -17,10 +17,6 @@ pub Cause is Json { tag = :member("change") }
 pub Move is Json
 
 // ## What a report has to say
-
-pub spec fn is_listed(release: Hierarchy, definition: [Rule], code: Str) -> Bool {
-  release.find(code) is some(at) and rules.is_member(release, definition, at)
-}
 
 // Whether only `here` has the link, and it's on a path from the term at `at` up to a rule's branch.
 pub spec fn is_cut(

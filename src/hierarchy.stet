@@ -44,6 +44,13 @@ pub fn Hierarchy.find(self, code: Str) -> Size? {
   @positions.get(code)
 }
 
+// Returns those of the codes that no term has, in order and once each.
+pub fn Hierarchy.unknown(self, codes: [Code]) -> List<Code> {
+  var found = codes.filter(code => @find(code) is none).sorted()
+  found.dedup()
+  found
+}
+
 pub fn Hierarchy.has_link(self, child: Str, parent: Str) -> Bool {
   @find(child) is some(at) and @terms[at].parents.any(each => @terms[each].code == parent)
 }

@@ -12,6 +12,7 @@ import ./access { Role }
 import ./accounts
 import ./api
 import ./database
+import ./definitions
 import ./releases
 import ./vocabularies
 
@@ -19,6 +20,7 @@ fn add_routes(edit router: http.Router<Text>) {
   accounts.add_routes(edit router)
   vocabularies.add_routes(edit router)
   releases.add_routes(edit router)
+  definitions.add_routes(edit router)
   router.health("/healthz", () => true)
 }
 

@@ -165,3 +165,41 @@ test "the database refuses to change a release" {
     expect objection("delete from term where code = 'b'").contains("term_is_kept")
   })
 }
+
+// ## Expanding and condensing
+
+fn rules_body(text: Str) -> Text {
+  json.object().put("rules", samples.definition(text)).finish()
+}
+
+test "a definition is expanded over a release" {
+  with_server(() => {
+    team = Team()
+    path = "/releases/{team.load("2026", samples.fractures)}/expand"
+    reply = team.author.post(path, rules_body("+arm_fracture* +rib -lesion* -arm_fracture"))
+    expect codes_at(reply, "terms") == "radius rib ulna"
+    expect reply.text_at("terms.0.name") == "The term radius"
+
+    mistyped = team.author.post(path, rules_body("+fracture* -lesoin* -lesoin +hpi"))
+    expect refusal(mistyped) == "422 unknown_code"
+      and mistyped.json_at("terms") == `["hpi","lesoin"]`
+    expect team.author.post(path, `{"rules":[{"action":"include","code":"rib"}]}`).status() == 400
+    expect team.author.post("/releases/9/expand", rules_body("")).status() == 404
+  })
+}
+
+test "a hand-picked list is condensed to rules that expand to it again" {
+  with_server(() => {
+    team = Team()
+    path = "/releases/{team.load("2026", samples.fractures)}"
+    picks = `{"codes":["ulna","skull","rib","hip","fracture","arm_fracture","radius","rib"]}`
+    condensed = team.author.post("{path}/condense", picks)
+    expect condensed.body == rules_body("+fracture* -pathological*")
+    expect codes_at(team.author.post("{path}/expand", condensed.body), "terms")
+      == "arm_fracture fracture hip radius rib skull ulna"
+
+    expect team.author.post("{path}/condense", `{"codes":[]}`).body == rules_body("")
+    mistyped = team.author.post("{path}/condense", `{"codes":["rib","RIB"]}`)
+    expect refusal(mistyped) == "422 unknown_code" and mistyped.json_at("terms") == `["RIB"]`
+  })
+}

@@ -7,7 +7,7 @@ import server/http { Created, SignedIn }
 import server/verbs { Verbs }
 import ./access { Terminologist }
 import ./api { Added, Name, Paging }
-import ./hierarchy { Code, Entry, Flaw }
+import ./hierarchy { Code, Entry, Flaw, Hierarchy }
 import ./vocabularies
 
 pub fn add_routes(edit router: http.Router<Text>) {
@@ -73,6 +73,32 @@ fn refusal(flaw: Flaw) -> error.Error {
   }
 }
 
+// ## Reading
+// A release never changes, so these need no transaction.
+
+pub fn find(id: Int) -> Release {
+  error.found(db.one<Release>("select * from {access.releases()} where id = {id}"))
+}
+
+// Reading this many terms at a time gives other requests their turns.
+const batch_size = 10_000
+
+pub fn Release.read_hierarchy(self) -> Hierarchy {
+  var terms = Hierarchy.empty()
+  for start in 0..@term_count by batch_size {
+    end = min(start + batch_size, @term_count)
+    entries = db.all<Entry>("""
+      select * from {access.terms()}
+      where release_id = {@id} and position >= {start} and position < {end} order by position
+      """)
+    for entry in entries {
+      terms.add(entry) catch _ { panic("a stored release has distinct codes, parents first") }
+    }
+  }
+
+  terms
+}
+
 // ## Browsing
 
 fn list_releases(_: SignedIn<Text>, edit tx: Tx, id: Int, paging: Paging) -> Page<Release> {
@@ -80,9 +106,7 @@ fn list_releases(_: SignedIn<Text>, edit tx: Tx, id: Int, paging: Paging) -> Pag
   tx.page<Release>(access.releases().where("vocabulary_id = {id}"), "id", paging.page())
 }
 
-fn show_release(_: SignedIn<Text>, id: Int) -> Release {
-  error.found(db.one<Release>("select * from {access.releases()} where id = {id}"))
-}
+fn show_release(_: SignedIn<Text>, id: Int) -> Release { find(id) }
 
 data TermFilter is http.Query { code: Code? = none, parent: Code? = none, name: Name? = none }
 

@@ -1,5 +1,6 @@
 // A definition is a list of rules, in any order. This module expands one over a hierarchy.
 import json { Json }
+import sql { Row }
 import ./hierarchy { Code, Hierarchy }
 
 pub type Action = include | exclude
@@ -33,6 +34,10 @@ pub spec fn is_in_branch(release: Hierarchy, rules: [Rule], action: Action, at: 
 
 pub spec fn is_member(release: Hierarchy, rules: [Rule], at: Int) -> Bool {
   is_covered(release, rules, :include, at) and not is_covered(release, rules, :exclude, at)
+}
+
+pub spec fn is_listed(release: Hierarchy, rules: [Rule], code: Str) -> Bool {
+  release.find(code) is some(at) and is_member(release, rules, at)
 }
 
 // ## Expanding
@@ -92,6 +97,24 @@ pub fn expand(release: Hierarchy, rules: [Rule]) -> List<Bool> {
   is_included = covered(release, rules, :include)
   is_excluded = covered(release, rules, :exclude)
   List.filled_by(release.terms.size, at => is_included[at] and not is_excluded[at])
+}
+
+pub data Member is Json, Row { code: Text, name: Text }
+
+// The terms that a definition expands to, in order of their codes.
+pub fn members(release: Hierarchy, rules: [Rule]) -> List<Member> {
+  claim every code: Text {
+    result.any(member => member.code == code) == is_listed(release, rules, code)
+  }
+
+  is_in = expand(release, rules)
+  var found = List<Member>()
+  for at, term in release.terms {
+    if is_in[at] { found.push(Member { code: term.code, name: term.name }) }
+  }
+
+  found.sort_by(member => member.code[..])
+  found
 }
 
 // If any path leads down from an excluded branch to a term, that term stays out, whatever its other
