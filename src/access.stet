@@ -58,6 +58,21 @@ pub Terminologist is verbs.Caller<Text> {
   }
 }
 
+fn account_id(caller: SignedIn<Text>) -> Int {
+  caller.id.to_int() else panic("sign_in gives an account's id")
+}
+
+pub check Author { pub readonly id: Int }
+
+pub Author is verbs.Caller<Text> {
+  checks = refused_roles(:author)
+
+  fn admit(take by: SignedIn<Text>, _given: (), edit _tx: NoDatabase) -> Author {
+    check_role(by, :author)
+    Author { id: account_id(by) }
+  }
+}
+
 // ## Tables
 // A statement takes each table from one of these functions, so a write needs the right caller.
 
@@ -96,3 +111,10 @@ Terms is tables.Shared { name = "term" }
 pub fn terms() -> sql.Rows<Terms> { Terms.rows().read_only() }
 
 pub fn writable_terms(_: Terminologist) -> sql.Writable<Terms, sql.Everyone> { Terms.rows() }
+
+pub type Lists {}
+Lists is tables.Shared { name = "code_list" }
+
+pub fn lists() -> sql.Rows<Lists> { Lists.rows().read_only() }
+
+pub fn writable_lists(_: Author) -> sql.Writable<Lists, sql.Everyone> { Lists.rows() }

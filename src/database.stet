@@ -51,5 +51,17 @@ pub Migrations is db.Schema {
     db_rules.on_update("release_is_final", "release", "false"),
     db_rules.on_update("term_is_final", "term", "false"),
     db_rules.on_delete("term_is_kept", "term", "false"),
+    db.step(
+      "create_code_list",
+      """
+        create table code_list (
+          id bigserial primary key,
+          name text not null unique,
+          drafted_on bigint not null references release,
+          definition jsonb not null,
+          revision bigint not null default 1,
+          author_id bigint not null references account)
+        """,
+    ),
   ]
 }

@@ -16,7 +16,9 @@ pub fn add_routes(edit router: http.Router<Text>) {
   })
 }
 
-data Definition is Json { rules: List<Rule> }
+pub data Definition { rules: List<Rule> }
+pub Definition is Json { is_saved = true }
+
 data Expansion is Json { terms: List<Member> }
 data Picks is Json { codes: List<Code> }
 

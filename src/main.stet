@@ -13,6 +13,7 @@ import ./accounts
 import ./api
 import ./database
 import ./definitions
+import ./drafts
 import ./releases
 import ./vocabularies
 
@@ -21,6 +22,7 @@ fn add_routes(edit router: http.Router<Text>) {
   vocabularies.add_routes(edit router)
   releases.add_routes(edit router)
   definitions.add_routes(edit router)
+  drafts.add_routes(edit router)
   router.health("/healthz", () => true)
 }
 

@@ -2,6 +2,7 @@
 import json
 import keys { FakeKeys }
 import sql
+import tasks
 import server/db { Schema }
 import server/scenarios { Reply, TestClient, anonymous, as_user }
 import server/test_db
@@ -201,5 +202,73 @@ test "a hand-picked list is condensed to rules that expand to it again" {
     expect team.author.post("{path}/condense", `{"codes":[]}`).body == rules_body("")
     mistyped = team.author.post("{path}/condense", `{"codes":["rib","RIB"]}`)
     expect refusal(mistyped) == "422 unknown_code" and mistyped.json_at("terms") == `["RIB"]`
+  })
+}
+
+// ## Drafts
+
+fn list_fields(name: Str, release: Int, definition: Str) -> json.Writer {
+  json.object()
+    .put("name", name)
+    .put("release_id", release)
+    .put("rules", samples.definition(definition))
+}
+
+fn Team.try_draft(self, name: Str, release: Int, definition: Str) -> Reply {
+  @author.post("/lists", list_fields(name, release, definition).finish())
+}
+
+// Returns the new list's path.
+fn Team.draft(self, name: Str, release: Int, definition: Str) -> Text {
+  "/lists/{@try_draft(name, release, definition).int_at("id")}"
+}
+
+fn edit_body(revision: Int, name: Str, release: Int, definition: Str) -> Text {
+  list_fields(name, release, definition).put("revision", revision).finish()
+}
+
+test "an author drafts a list, edits it and deletes it" {
+  with_server(() => {
+    team = Team()
+    (first, second) = (team.load("2026", "a; b a"), team.load("2027", "a; b a; c a"))
+    list = team.draft("All", first, "+a*")
+    expect codes_at(team.reviewer.get("{list}/draft"), "terms") == "a b"
+
+    expect team.author.put(list, edit_body(1, "Most", second, "+a* -b")).int_at("revision") == 2
+    draft = team.reviewer.get("{list}/draft")
+    expect codes_at(draft, "terms") == "a c" and draft.int_at("revision") == 2
+    expect draft.json_at("rules") == json.encode(samples.definition("+a* -b"))
+    expect team.reviewer.get("/lists").text_at("items.0.name") == "Most"
+
+    expect team.author.delete(list).status() == 204
+    expect team.author.get("{list}/draft").status() == 404
+    expect team.author.put(list, edit_body(2, "Most", second, "+a*")).status() == 404
+  })
+}
+
+test "a draft needs a release that has its codes, and a name of its own" {
+  with_server(() => {
+    team = Team()
+    release = team.load("2026", "a; b a")
+    (_, list) = (team.draft("One", release, "+a"), team.draft("Two", release, "+b"))
+    expect refusal(team.try_draft("Three", 9, "+a")) == "422 unknown_release"
+    expect refusal(team.try_draft("Three", release, "+a* -c")) == "422 unknown_code"
+    expect refusal(team.try_draft("One", release, "+a")) == "409 name_taken"
+    expect refusal(team.author.put(list, edit_body(1, "Two", release, "-c"))) == "422 unknown_code"
+    expect refusal(team.author.put(list, edit_body(1, "One", release, "+b"))) == "409 name_taken"
+  })
+}
+
+test "when two authors edit a draft at once, neither overwrites the other" {
+  with_server(() => {
+    team = Team()
+    release = team.load("2026", "a; b a; c a")
+    list = team.draft("All", release, "+a")
+    (authors, codes) = ([team.author, add_account(:author)], ["b", "c"])
+    replies =
+      tasks.map_index(2, i => authors[i].put(list, edit_body(1, "All", release, "+{codes[i]}")))
+    winner = if replies[0].status() == 200 { 0 } else { 1 }
+    expect replies[winner].status() == 200 and refusal(replies[1 - winner]) == "409 stale_revision"
+    expect codes_at(team.author.get("{list}/draft"), "terms") == codes[winner]
   })
 }

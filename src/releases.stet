@@ -80,6 +80,13 @@ pub fn find(id: Int) -> Release {
   error.found(db.one<Release>("select * from {access.releases()} where id = {id}"))
 }
 
+// For a release that a request's body names, where a 404 would seem to be about its path.
+pub fn named_in_body(id: Int) -> Release {
+  find(id) catch error.Error { status: 404, .. } {
+    fail error.new(422, "no release has that id", code: "unknown_release")
+  }
+}
+
 // Reading this many terms at a time gives other requests their turns.
 const batch_size = 10_000
 

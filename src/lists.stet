@@ -1,0 +1,33 @@
+// A stored list: its name, and the rules that define it.
+import error
+import json
+import sql { Row }
+import server/db
+import ./access
+import ./definitions { Definition }
+import ./rules { Rule }
+
+pub data CodeList is Row {
+  id: Int,
+  name: Text,
+  drafted_on: Int,  // The release that its rules were written for.
+  definition: json.AsText<Definition>,
+  revision: Int,   // This counts the edits, so that a request can say which one it's about.
+  author_id: Int,  // Who wrote this revision.
+}
+
+pub fn CodeList.rules(self) -> [Rule] { @definition.value.rules }
+
+pub fn find(id: Int) -> CodeList {
+  error.found(db.one<CodeList>("select * from {access.lists()} where id = {id}"))
+}
+
+// Fails unless the list is still at the revision that the caller saw.
+pub fn check_draft(edit tx: db.Tx, id: Int, revision: Int) {
+  current = error.found(tx.one<Int>("select revision from {access.lists()} where id = {id}"))
+  if current != revision { fail stale_revision(current) }
+}
+
+pub fn stale_revision(current: Int) -> error.Error {
+  error.conflict("the draft is at revision {current}", code: "stale_revision")
+}
