@@ -73,6 +73,17 @@ pub Author is verbs.Caller<Text> {
   }
 }
 
+pub check Reviewer { pub readonly id: Int }
+
+pub Reviewer is verbs.Caller<Text> {
+  checks = refused_roles(:reviewer)
+
+  fn admit(take by: SignedIn<Text>, _given: (), edit _tx: NoDatabase) -> Reviewer {
+    check_role(by, :reviewer)
+    Reviewer { id: account_id(by) }
+  }
+}
+
 // ## Tables
 // A statement takes each table from one of these functions, so a write needs the right caller.
 
@@ -118,3 +129,10 @@ Lists is tables.Shared { name = "code_list" }
 pub fn lists() -> sql.Rows<Lists> { Lists.rows().read_only() }
 
 pub fn writable_lists(_: Author) -> sql.Writable<Lists, sql.Everyone> { Lists.rows() }
+
+pub type Versions {}
+Versions is tables.Shared { name = "list_version" }
+
+pub fn versions() -> sql.Rows<Versions> { Versions.rows().read_only() }
+
+pub fn writable_versions(_: Reviewer) -> sql.Writable<Versions, sql.Everyone> { Versions.rows() }

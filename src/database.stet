@@ -63,5 +63,32 @@ pub Migrations is db.Schema {
           author_id bigint not null references account)
         """,
     ),
+    // A version's codes are in its own row, so none can be added or removed without an update.
+    db.step(
+      "create_list_version",
+      """
+        create table list_version (
+          list_id bigint not null references code_list,
+          version bigint not null,
+          release_id bigint not null references release,
+          codes text[] not null,
+          term_count bigint not null generated always as (cardinality(codes)) stored,
+          reviewer_id bigint not null references account,
+          approved_at timestamptz not null default now(),
+          primary key (list_id, version))
+        """,
+    ),
+    db_rules.on_update("version_is_final", "list_version", "false"),
+    db_rules.on_delete("version_is_kept", "list_version", "false"),
+    db_rules.on_insert(
+      "version_has_reviewer",
+      "list_version",
+      "exists (select 1 from account where id = new.reviewer_id and role = 'reviewer')",
+    ),
+    db_rules.on_update(
+      "approved_list_is_final",
+      "code_list",
+      "not exists (select 1 from list_version where list_id = old.id)",
+    ),
   ]
 }

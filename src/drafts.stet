@@ -75,13 +75,20 @@ fn edit_list(author: Author, edit tx: Tx, checked: (Int, Edit)) -> Edited {
 }
 
 fn delete_list(author: Author, edit tx: Tx, id: Int) {
+  _ = lists.check_unapproved(edit tx, id)
   tx.must_change("delete from {access.writable_lists(author)} where id = {id}")
 }
 
-data Summary is Json, Row { id: Int, name: Text }
+// `version` is the latest that was approved, and is none for a draft.
+data Summary is Json, Row { id: Int, name: Text, version: Int? }
 
 fn list_lists(_: SignedIn<Text>, paging: Paging) -> Page<Summary> {
-  db.page<Summary>(access.lists(), "id", paging.page())
+  rows: sql.Rows<Summary> = """
+    select id, name,
+      (select max(version) from {access.versions()} where list_id = code_list.id) as version
+    from {access.lists()}
+    """
+  db.page<Summary>(rows, "id", paging.page())
 }
 
 data Draft is Json {

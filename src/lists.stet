@@ -22,9 +22,20 @@ pub fn find(id: Int) -> CodeList {
   error.found(db.one<CodeList>("select * from {access.lists()} where id = {id}"))
 }
 
-// Fails unless the list is still at the revision that the caller saw.
+// Fails unless the list exists, and has never been approved. Returns its revision.
+pub fn check_unapproved(edit tx: db.Tx, id: Int) -> Int {
+  revision = error.found(tx.one<Int>("select revision from {access.lists()} where id = {id}"))
+  if tx.one<Int>("select version from {access.versions()} where list_id = {id} limit 1")
+      is not none {
+    fail error.conflict("the list has been approved", code: "already_approved")
+  }
+
+  revision
+}
+
+// Fails unless the list is still a draft, at the revision that the caller saw.
 pub fn check_draft(edit tx: db.Tx, id: Int, revision: Int) {
-  current = error.found(tx.one<Int>("select revision from {access.lists()} where id = {id}"))
+  current = check_unapproved(edit tx, id)
   if current != revision { fail stale_revision(current) }
 }
 

@@ -15,6 +15,7 @@ import ./database
 import ./definitions
 import ./drafts
 import ./releases
+import ./versions
 import ./vocabularies
 
 fn add_routes(edit router: http.Router<Text>) {
@@ -23,6 +24,7 @@ fn add_routes(edit router: http.Router<Text>) {
   releases.add_routes(edit router)
   definitions.add_routes(edit router)
   drafts.add_routes(edit router)
+  versions.add_routes(edit router)
   router.health("/healthz", () => true)
 }
 

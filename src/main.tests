@@ -272,3 +272,101 @@ test "when two authors edit a draft at once, neither overwrites the other" {
     expect codes_at(team.author.get("{list}/draft"), "terms") == codes[winner]
   })
 }
+
+// ## Approving
+
+fn Team.approve(self, list: Str, revision: Int = 1) -> Reply {
+  @reviewer.post("{list}/approve", json.object().put("revision", revision).finish())
+}
+
+fn Team.approved_codes(self, list: Str) -> Text {
+  codes_at(@author.get("{list}/approved"), "terms")
+}
+
+test "a list is published once a reviewer approves the revision that they saw" {
+  with_server(() => {
+    team = Team()
+    release = team.load("2026", "a; b a; c a")
+    list = team.draft("All", release, "+a*")
+    expect refusal(team.author.get("{list}/approved")) == "409 not_approved"
+    expect team.author.get("/lists").json_at("items") == `[{"id":1,"name":"All"}]`
+
+    expect team.author.put(list, edit_body(1, "All", release, "+a* -b")).status() == 200
+    expect refusal(team.approve(list, revision: 1)) == "409 stale_revision"
+    expect team.approve(list, revision: 2).int_at("version") == 1
+
+    approved = add_account(:reader).get("{list}/approved")
+    expect codes_at(approved, "terms") == "a c" and approved.int_at("term_count") == 2
+    expect approved.int_at("release_id") == release and approved.int_at("reviewer_id") == 4
+    expect team.author.get("{list}/versions/1").body == approved.body
+    expect team.author.get("/lists").int_at("items.0.version") == 1
+    for path in ["{list}/versions/2", "/lists/9/versions", "/lists/9/approved"] {
+      expect team.author.get(path).status() == 404
+    }
+  })
+}
+
+test "a list with no terms can be approved" {
+  with_server(() => {
+    team = Team()
+    list = team.draft("None", team.load("2026", "a"), "+a -a")
+    expect team.approve(list).status() == 201 and team.approved_codes(list) == ""
+  })
+}
+
+test "an approved list can't be edited, deleted or approved again, and a release leaves it alone" {
+  with_server(() => {
+    team = Team()
+    release = team.load("2026", "a; b a")
+    list = team.draft("All", release, "+a*")
+    expect team.approve(list).status() == 201
+    approved = team.author.get("{list}/approved").body
+
+    expect refusal(team.author.put(list, edit_body(1, "All", release, "+a")))
+      == "409 already_approved"
+    expect refusal(team.author.delete(list)) == "409 already_approved"
+    expect refusal(team.approve(list)) == "409 already_approved"
+    _ = team.load("2027", "a; c a")
+    expect team.author.get("{list}/approved").body == approved
+  })
+}
+
+test "when an edit races an approval, the reviewer approves what they saw or nothing" {
+  with_server(() => {
+    team = Team()
+    release = team.load("2026", "a; b a")
+    list = team.draft("All", release, "+a*")
+    (delayed, delay) = (each(0, 1), each(0us, 100us, 1ms, 10ms))
+    statuses = tasks.map_index(2, i => {
+      if i == delayed { _ = tasks.sleep(delay) }
+      if i == 0 { return team.approve(list).status() }
+      team.author.put(list, edit_body(1, "All", release, "+b")).status()
+    })
+
+    if statuses == [201, 409] {
+      expect team.approved_codes(list) == "a b"
+      expect team.author.get("{list}/approved").json_at("rules")
+        == json.encode(samples.definition("+a*"))
+    } else {
+      expect statuses == [409, 200]
+      expect refusal(team.author.get("{list}/approved")) == "409 not_approved"
+    }
+  })
+}
+
+test "the database refuses to change an approved list" {
+  with_server(() => {
+    team = Team()
+    expect team.approve(team.draft("All", team.load("2026", "a; b a"), "+a*")).status() == 201
+    expect objection("update list_version set codes = array['a']").contains("version_is_final")
+    expect objection("delete from list_version").contains("version_is_kept")
+    expect objection("update code_list set revision = 2").contains("approved_list_is_final")
+
+    _ = team.draft("Other", 1, "+a")
+    expect objection("""
+      insert into list_version (list_id, version, release_id, codes, reviewer_id)
+      select id, 1, 1, array['a'], author_id from code_list where name = 'Other'
+      """)
+      .contains("version_has_reviewer")
+  })
+}
