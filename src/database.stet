@@ -90,5 +90,17 @@ pub Migrations is db.Schema {
       "code_list",
       "not exists (select 1 from list_version where list_id = old.id)",
     ),
+    db_rules.on_insert(
+      "version_has_later_release",
+      "list_version",
+      """
+        new.version = 1 or exists (
+          select 1 from list_version previous
+          join release earlier on earlier.id = previous.release_id
+          join release later on later.id = new.release_id
+          where previous.list_id = new.list_id and previous.version = new.version - 1
+            and later.vocabulary_id = earlier.vocabulary_id and later.id > earlier.id)
+        """,
+    ),
   ]
 }

@@ -15,6 +15,7 @@ import ./database
 import ./definitions
 import ./drafts
 import ./releases
+import ./upgrades
 import ./versions
 import ./vocabularies
 
@@ -25,6 +26,7 @@ fn add_routes(edit router: http.Router<Text>) {
   definitions.add_routes(edit router)
   drafts.add_routes(edit router)
   versions.add_routes(edit router)
+  upgrades.add_routes(edit router)
   router.health("/healthz", () => true)
 }
 

@@ -370,3 +370,101 @@ test "the database refuses to change an approved list" {
       .contains("version_has_reviewer")
   })
 }
+
+// ## New releases
+
+// Returns the path of a list that's been approved.
+fn Team.publish(self, name: Str, release: Int, definition: Str) -> Text {
+  list = @draft(name, release, definition)
+  expect @approve(list).status() == 201
+  list
+}
+
+fn accept(reviewer: TestClient, list: Str, version: Int, release: Int) -> Reply {
+  reviewer.post(
+    "{list}/accept",
+    json.object().put("version", version).put("release_id", release).finish(),
+  )
+}
+
+test "a reviewer sees what a release would change, and the list changes only when they accept" {
+  with_server(() => {
+    team = Team()
+    first = team.load("2026", "fracture; lesion; rib fracture; hip fracture; toe; cyst lesion")
+    list = team.publish("Fractures", first, "+fracture* -lesion* -cyst")
+    second = team.load("2027", "fracture; lesion; rib fracture; hip fracture lesion; toe fracture")
+
+    report = team.reviewer.get("{list}/differences/{second}")
+    expect report.int_at("version") == 1 and report.int_at("from_release_id") == first
+    expect codes_at(report, "entering") == "toe" and codes_at(report, "leaving") == "hip"
+    expect report.json_at("entering.0.causes")
+      == `[{"change":"link_added","child":"toe","parent":"fracture","action":"include"}]`
+    expect report.json_at("leaving.0.causes")
+      == `[{"change":"link_added","child":"hip","parent":"lesion","action":"exclude"}]`
+    expect report.json_at("idle_rules") == json.encode(samples.definition("-cyst"))
+    expect team.approved_codes(list) == "fracture hip rib"
+
+    expect accept(team.reviewer, list, 1, second).int_at("version") == 2
+    expect team.approved_codes(list) == "fracture rib toe"
+    expect codes_at(team.author.get("{list}/versions/1"), "terms") == "fracture hip rib"
+    expect team.author.get("{list}/versions").int_at("items.1.release_id") == second
+  })
+}
+
+test "a list only moves from the version that was reviewed, to a later release of its vocabulary" {
+  with_server(() => {
+    team = Team()
+    (first, second) = (team.load("2025", "a"), team.load("2026", "a; b a"))
+    (third, fourth) = (team.load("2027", "a; c a"), team.load("2028", "a; d a"))
+    expect team.terminologist.post("/vocabularies", `{"name":"Other"}`).status() == 201
+    foreign = team.try_load("2029", "a", vocabulary: 2).int_at("id")
+
+    list = team.draft("All", second, "+a*")
+    expect refusal(accept(team.reviewer, list, 1, third)) == "409 not_approved"
+    expect team.approve(list).status() == 201
+    for release in [first, second, foreign] {
+      expect refusal(team.reviewer.get("{list}/differences/{release}")) == "409 not_later"
+      expect refusal(accept(team.reviewer, list, 1, release)) == "409 not_later"
+      expect objection("""
+        insert into list_version (list_id, version, release_id, codes, reviewer_id)
+        values (1, 2, {release}, array['a'], 4)
+        """)
+        .contains("version_has_later_release")
+    }
+
+    expect refusal(accept(team.reviewer, list, 1, 99)) == "422 unknown_release"
+    expect accept(team.reviewer, list, 1, third).status() == 201
+    expect refusal(accept(team.reviewer, list, 1, fourth)) == "409 stale_version"
+    expect codes_at(team.reviewer.get("{list}/differences/{fourth}"), "leaving") == "c"
+    expect team.approved_codes(list) == "a c"
+  })
+}
+
+test "when two reviewers accept different releases at once, only one does" {
+  with_server(() => {
+    team = Team()
+    list = team.publish("All", team.load("2026", "a"), "+a*")
+    later = [team.load("2027", "a; b a"), team.load("2028", "a; c a")]
+    reviewers = [team.reviewer, add_account(:reviewer)]
+    replies = tasks.map_index(2, i => accept(reviewers[i], list, 1, later[i]))
+    winner = if replies[0].status() == 201 { 0 } else { 1 }
+    expect replies[winner].status() == 201 and refusal(replies[1 - winner]) == "409 stale_version"
+    expect team.approved_codes(list) == ["a b", "a c"][winner]
+  })
+}
+
+test "a release is accepted once and whole, whatever fails" {
+  with_server(() => {
+    team = Team()
+    list = team.publish("All", team.load("2026", "a; b a"), "+a*")
+    (later, reviewer) =
+      (team.load("2027", "a; c a"), team.reviewer.with_header("idempotency-key", "k"))
+    reply = simulate(() => accept(reviewer, list, 1, later))
+    codes = team.approved_codes(list)
+    expect codes == "a c" or (codes == "a b" and reply.end is not :status(201))
+
+    expect accept(reviewer, list, 1, later).int_at("version") == 2
+    expect team.approved_codes(list) == "a c"
+    expect reviewer.get("{list}/versions").int_at("items.size") == 2
+  })
+}

@@ -27,6 +27,10 @@ pub data Release is Json, Row {
   loaded_at: Moment,
 }
 
+pub fn Release.follows(self, earlier: Release) -> Bool {
+  @vocabulary_id == earlier.vocabulary_id and @id > earlier.id
+}
+
 // ## Loading
 
 pub const max_terms = 1_000_000

@@ -1,0 +1,100 @@
+// The routes that show what a later release would do to an approved list, and that accept it.
+//
+// Releases, versions and an approved list's rules never change. So a version and a release always
+// have the same differences, and a reviewer who names both accepts just what they were shown.
+import error
+import json { Json }
+import server/db { Tx }
+import server/http { CallKey, Created, Request, SignedIn }
+import server/verbs { Verbs }
+import ./access { Reviewer }
+import ./api
+import ./differences { Move }
+import ./hierarchy { Hierarchy }
+import ./lists
+import ./releases { Release }
+import ./rules { Rule }
+import ./versions { NewVersion, Saved, Version }
+
+pub fn add_routes(edit router: http.Router<Text>) {
+  router.with(api.heavy, group => {
+    group.read("GET /lists/:id/differences/:release_id", show_differences)
+    group.change_after("POST /lists/:id/accept", expand_on_release, accept)
+  })
+}
+
+// Returns the release that a version is on, if the list could move from that one to `later`.
+fn release_before(version: Version, later: Release) -> Release {
+  earlier = releases.find(version.release_id)
+  if not later.follows(earlier) {
+    fail error.conflict("that isn't a later release of the list's vocabulary", code: "not_later")
+  }
+
+  earlier
+}
+
+// ## One list's differences
+
+data Report is Json {
+  version: Int,
+  from_release_id: Int,
+  release_id: Int,
+  entering: List<Move>,
+  leaving: List<Move>,
+  idle_rules: List<Rule>,
+}
+
+// The rules whose terms have been retired. They do nothing, even if no term moves just yet.
+fn idle_rules(release: Hierarchy, definition: [Rule]) -> List<Rule> {
+  definition.filter(rule => release.find(rule.code) is none)
+}
+
+fn show_differences(_: SignedIn<Text>, request: Request, id: Int, release_id: Int) -> Report {
+  (version, release) = (versions.in_force(id), releases.find(release_id))
+  earlier = release_before(version, release).read_hierarchy()
+  later = release.read_hierarchy()
+  list = lists.find(id)
+  found = request.compute(() => differences.compare(earlier, later, list.rules()))
+  Report {
+    version: version.version,
+    from_release_id: version.release_id,
+    release_id,
+    entering: take found.entering,
+    leaving: take found.leaving,
+    idle_rules: idle_rules(later, list.rules()),
+  }
+}
+
+// ## Accepting
+
+// These are the `version` and `release_id` of the report that the reviewer saw.
+data Acceptance is Json { version: Int, release_id: Int }
+
+fn stale_version(current: Int) -> error.Error {
+  error.conflict("the list is at version {current}", code: "stale_version")
+}
+
+fn expand_on_release(
+  _: Reviewer,
+  take _key: CallKey,
+  request: Request,
+  id: Int,
+  seen: Acceptance,
+) -> NewVersion {
+  version = versions.in_force(id)
+  if version.version != seen.version { fail stale_version(version.version) }
+  release = releases.named_in_body(seen.release_id)
+  _ = release_before(version, release)
+  codes = versions.expanded_codes(request, release.read_hierarchy(), lists.find(id).rules())
+  NewVersion { list_id: id, version: version.version + 1, release_id: release.id, codes }
+}
+
+fn accept(reviewer: Reviewer, edit tx: Tx, new: NewVersion) -> Created<Saved> {
+  // Another reviewer may have accepted a release while this one was being expanded.
+  overtaken_by = tx.one<Int>("""
+    select version from {access.versions()}
+    where list_id = {new.list_id} and version >= {new.version} order by version desc limit 1
+    """)
+  if overtaken_by is some(current) { fail stale_version(current) }
+  versions.save(reviewer, edit tx, new)
+}
