@@ -468,3 +468,37 @@ test "a release is accepted once and whole, whatever fails" {
     expect reviewer.get("{list}/versions").int_at("items.size") == 2
   })
 }
+
+// Writes each list of an impact report as its name, and how many terms enter and leave.
+fn impacts(reply: Reply) -> List<Text> {
+  List.filled_by(reply.int_at("items.size"), at => {
+    (entering, leaving) =
+      (reply.int_at("items.{at}.entering_count"), reply.int_at("items.{at}.leaving_count"))
+    "{reply.text_at("items.{at}.name")} +{entering} -{leaving}"
+  })
+}
+
+test "a release's impact has every approved list that has yet to accept it" {
+  with_server(() => {
+    team = Team()
+    first = team.load("2026", "a; b a; x; y x")
+    changed = team.publish("Changed", first, "+a* +b")
+    _ = team.publish("Same", first, "+x*")
+    _ = team.draft("Draft", first, "+a*")
+    expect team.terminologist.post("/vocabularies", `{"name":"Other"}`).status() == 201
+    _ = team.publish("Foreign", team.try_load("2026", "a", vocabulary: 2).int_at("id"), "+a*")
+
+    second = team.load("2027", "a; c a; d c; x; y x")
+    path = "/releases/{second}/impact"
+    expect impacts(team.reviewer.get(path)) == ["Changed +2 -1", "Same +0 -0"]
+    page = team.reviewer.get("{path}?limit=1")
+    expect page.int_at("items.0.idle_rule_count") == 1
+    expect impacts(team.reviewer.get("{path}?after={page.text_at("next")}")) == ["Same +0 -0"]
+    expect impacts(team.reviewer.get("/releases/{first}/impact")) == []
+
+    expect accept(team.reviewer, changed, 1, second).status() == 201
+    expect impacts(team.reviewer.get(path)) == ["Same +0 -0"]
+    third = team.load("2028", "a; c a; x")
+    expect impacts(team.reviewer.get("/releases/{third}/impact")) == ["Changed +0 -1", "Same +0 -1"]
+  })
+}

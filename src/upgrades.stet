@@ -4,11 +4,12 @@
 // have the same differences, and a reviewer who names both accepts just what they were shown.
 import error
 import json { Json }
-import server/db { Tx }
+import sql { Row }
+import server/db { Page, Tx }
 import server/http { CallKey, Created, Request, SignedIn }
 import server/verbs { Verbs }
 import ./access { Reviewer }
-import ./api
+import ./api { Paging }
 import ./differences { Move }
 import ./hierarchy { Hierarchy }
 import ./lists
@@ -18,6 +19,7 @@ import ./versions { NewVersion, Saved, Version }
 
 pub fn add_routes(edit router: http.Router<Text>) {
   router.with(api.heavy, group => {
+    group.read("GET /releases/:id/impact", show_impact)
     group.read("GET /lists/:id/differences/:release_id", show_differences)
     group.change_after("POST /lists/:id/accept", expand_on_release, accept)
   })
@@ -63,6 +65,54 @@ fn show_differences(_: SignedIn<Text>, request: Request, id: Int, release_id: In
     leaving: take found.leaving,
     idle_rules: idle_rules(later, list.rules()),
   }
+}
+
+// ## Every list that a release would affect
+
+data Waiting is Row { list_id: Int, version: Int }
+
+data Impact is Json {
+  list_id: Int,
+  name: Text,
+  version: Int,
+  entering_count: Int,
+  leaving_count: Int,
+  idle_rule_count: Int,
+}
+
+// Has each approved list that's on an earlier release of the vocabulary, even if no term moves.
+fn show_impact(_: SignedIn<Text>, request: Request, id: Int, paging: Paging) -> Page<Impact> {
+  release = releases.find(id)
+  rows: sql.Rows<Waiting> = """
+    select list_id, max(version) as version from {access.versions()}
+    where release_id in (select id from {access.releases()} where vocabulary_id = {release.vocabulary_id})
+    group by list_id having max(release_id) < {id}
+    """
+  waiting = db.page<Waiting>(rows, "list_id", paging.page())
+  later = release.read_hierarchy()
+  Page { items: waiting.items.map(each => impact(request, later, each)), next: waiting.next }
+}
+
+// Counting from the saved codes spares reading each list's own release.
+fn impact(request: Request, later: Hierarchy, waiting: Waiting) -> Impact {
+  list = lists.find(waiting.list_id)
+  approved = db.all<Text>("""
+    select unnest(codes) from {access.versions()}
+    where list_id = {waiting.list_id} and version = {waiting.version}
+    """)
+
+  request.compute(() => {
+    is_listed = rules.expand(later, list.rules())
+    staying = approved.count(code => later.find(code) is some(at) and is_listed[at])
+    Impact {
+      list_id: list.id,
+      name: list.name,
+      version: waiting.version,
+      entering_count: is_listed.count(flag => flag) - staying,
+      leaving_count: approved.size - staying,
+      idle_rule_count: idle_rules(later, list.rules()).size,
+    }
+  })
 }
 
 // ## Accepting
