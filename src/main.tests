@@ -502,3 +502,56 @@ test "a release's impact has every approved list that has yet to accept it" {
     expect impacts(team.reviewer.get("/releases/{third}/impact")) == ["Changed +0 -1", "Same +0 -1"]
   })
 }
+
+// ## Roles
+
+test "each write takes one role, and a stranger can do nothing" {
+  with_server(() => {
+    team = Team()
+    first = team.load("2026", "a")
+    (approved, later) = (team.publish("Approved", first, "+a*"), team.load("2027", "a; b a"))
+    (edited, reviewed) = (team.draft("Edited", first, "+a"), team.draft("Reviewed", first, "+a"))
+    clients = Role.all.map(role => (role, add_account(role)))
+
+    writes: List<(Role, Str, Text, Text)> = [
+      (:admin, "POST", "/accounts", `{"name":"Ann","role":"reviewer"}`),
+      (:admin, "POST", "/accounts/2/token", ""),
+      (:terminologist, "POST", "/vocabularies", `{"name":"Other"}`),
+      (:terminologist, "POST", "/vocabularies/1/releases", release_body("2028", "a")),
+      (:author, "POST", "/lists", list_fields("New", first, "+a").finish()),
+      (:author, "PUT", edited, edit_body(1, "Edited", first, "+a*")),
+      (:author, "DELETE", edited, ""),
+      (:reviewer, "POST", "{reviewed}/approve", `{"revision":1}`),
+      (:reviewer, "POST", "{approved}/accept", "\{\"version\":1,\"release_id\":{later}}"),
+    ]
+
+    for (needed, method, path, body) in writes {
+      expect anonymous().call(method, path, body).status() == 401
+      for (role, client) in clients {
+        if role != needed { expect client.call(method, path, body).status() == 403 }
+      }
+
+      expect clients[Int(needed)].1.call(method, path, body).status() < 300
+    }
+
+    for path in [
+      "/vocabularies",
+      "/vocabularies/1/releases",
+      "/releases/{first}",
+      "/releases/{first}/terms",
+      "/releases/{later}/impact",
+      "/lists",
+      "{reviewed}/draft",
+      "{reviewed}/approved",
+      "{reviewed}/versions",
+      "{reviewed}/versions/1",
+      "{reviewed}/differences/{later}",
+    ] {
+      expect anonymous().get(path).status() == 401
+      expect clients[Int(Role.reader)].1.get(path).status() == 200
+    }
+
+    expect anonymous().post("/releases/{first}/expand", rules_body("+a")).status() == 401
+    expect anonymous().post("/releases/{first}/condense", `{"codes":["a"]}`).status() == 401
+  })
+}
