@@ -3,7 +3,7 @@ import error
 import json { Json }
 import sql { Row }
 import server/db { Page, Tx }
-import server/http { Created, SignedIn }
+import server/http { CallKey, Created, Request, SignedIn }
 import server/verbs { Verbs }
 import ./access { Terminologist }
 import ./api { Added, Name, Paging }
@@ -12,7 +12,10 @@ import ./vocabularies
 
 pub fn add_routes(edit router: http.Router<Text>) {
   loading = http.Options { max_body: 128 << 20, memory: 2 << 30, cpu: 30s, time_limit: 10m }
-  router.with(loading, group => group.change("POST /vocabularies/:id/releases", add_release))
+  router.with(loading, group => {
+    group.change_after("POST /vocabularies/:id/releases", check_release, add_release)
+  })
+
   router.query("GET /vocabularies/:id/releases", list_releases)
   router.read("GET /releases/:id", show_release)
   router.query("GET /releases/:id/terms", list_terms)
@@ -31,9 +34,12 @@ pub fn Release.follows(self, earlier: Release) -> Bool {
   @vocabulary_id == earlier.vocabulary_id and @id > earlier.id
 }
 
+// Saving or reading this many terms at a time gives other requests their turns.
+const batch_size = 10_000
+
 // ## Loading
 
-pub const max_terms = 1_000_000
+const max_terms = 1_000_000
 
 type Entries = List<Entry> where 1 <= it.size <= max_terms, "must have 1 to 1,000,000 terms"
 data NewRelease is Json { label: Name, terms: Entries }
@@ -41,28 +47,44 @@ data NewRelease is Json { label: Name, terms: Entries }
 // Positions count from 0, and a term's parents come before it.
 data TermRow is Row { release_id: Int, position: Int, code: Text, name: Text, parents: List<Code> }
 
-fn add_release(caller: Terminologist, edit tx: Tx, id: Int, new: NewRelease) -> Created<Added> {
-  vocabularies.check_exists(edit tx, id)
-  entries = hierarchy.parents_first(new.terms) catch flaw { fail refusal(flaw) }
+data Checked { vocabulary_id: Int, label: Name, entries: List<Entry> }
+
+// This takes seconds for the largest release, so it runs off the core and before the transaction.
+fn check_release(
+  _: Terminologist,
+  take _key: CallKey,
+  request: Request,
+  id: Int,
+  new: NewRelease,
+) -> Checked {
+  entries =
+    request.compute(() => hierarchy.parents_first(new.terms) catch flaw { fail refusal(flaw) })
+  Checked { vocabulary_id: id, label: new.label, entries }
+}
+
+fn add_release(caller: Terminologist, edit tx: Tx, new: Checked) -> Created<Added> {
+  vocabularies.check_exists(edit tx, new.vocabulary_id)
   added = tx.execute_one<Added>("""
     insert into {access.writable_releases(caller)} (vocabulary_id, label, term_count)
-    values ({id}, {new.label}, {entries.size})
+    values ({new.vocabulary_id}, {new.label}, {new.entries.size})
     on conflict (vocabulary_id, label) do nothing returning id
     """)
     else fail error.conflict("a release of this vocabulary has that label", code: "label_taken")
 
-  var rows = List<TermRow>()
-  for position, entry in take entries {
-    rows.push(TermRow {
-      release_id: added.id,
-      position,
-      code: entry.code,
-      name: entry.name,
-      parents: entry.parents,
-    })
+  for start in 0..new.entries.size by batch_size {
+    batch = new.entries[start..].first_items(batch_size)
+    _ = tx.insert_all(
+      access.writable_terms(caller),
+      List.filled_by(batch.size, at => TermRow {
+        release_id: added.id,
+        position: start + at,
+        code: batch[at].code,
+        name: batch[at].name,
+        parents: batch[at].parents,
+      }),
+    )
   }
 
-  _ = tx.insert_all(access.writable_terms(caller), rows)
   Created(added)
 }
 
@@ -90,9 +112,6 @@ pub fn named_in_body(id: Int) -> Release {
     fail error.new(422, "no release has that id", code: "unknown_release")
   }
 }
-
-// Reading this many terms at a time gives other requests their turns.
-const batch_size = 10_000
 
 pub fn Release.read_hierarchy(self) -> Hierarchy {
   var terms = Hierarchy.empty()
