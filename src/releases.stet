@@ -40,6 +40,7 @@ const batch_size = 10_000
 // ## Loading
 
 const max_terms = 1_000_000
+const max_links = 2_000_000
 
 type Entries = List<Entry> where 1 <= it.size <= max_terms, "must have 1 to 1,000,000 terms"
 data NewRelease is Json { label: Name, terms: Entries }
@@ -57,6 +58,10 @@ fn check_release(
   id: Int,
   new: NewRelease,
 ) -> Checked {
+  if new.terms.sum(entry => entry.parents.size) > max_links {
+    fail error.new(422, "a release can't have more than {max_links} links", code: "too_many_links")
+  }
+
   entries =
     request.compute(() => hierarchy.parents_first(new.terms) catch flaw { fail refusal(flaw) })
   Checked { vocabulary_id: id, label: new.label, entries }

@@ -21,14 +21,15 @@ ADMIN = secrets.token_hex(16)
 rng = random.Random(1)
 
 
-def call(token, path, body=None):
+def call(token, path, body=None, refused_with=None):
     data = None if body is None else json.dumps(body, separators=(",", ":")).encode()
     headers = {"authorization": f"Bearer {token}", "content-type": "application/json"}
     began = time.monotonic()
     try:
         reply = urllib.request.urlopen(urllib.request.Request(URL + path, data, headers), timeout=600).read()
     except urllib.error.HTTPError as e:
-        sys.exit(f"{path}: {e.code} {e.read()[:300]}")
+        reply = e.read()
+        assert e.code == refused_with, f"{path}: {e.code} {reply[:300]}"
     print(f"{time.monotonic() - began:6.2f} s  {len(data or ''):>11,} in {len(reply):>11,} out  {path}")
     return json.loads(reply)
 
@@ -129,9 +130,17 @@ def check_list(author, reviewer, name, rules, earlier, later):
     assert codes(call(author, f"{path}/approved")["terms"]) == sorted(after)
 
 
+def check_link_limit(token):
+    parents = [f"p{number}" for number in range(100)]
+    terms = [{"code": code(number), "name": "Crowded", "parents": parents} for number in range(20_001)]
+    reply = call(token, "/vocabularies/1/releases", {"label": "crowded", "terms": terms}, refused_with=422)
+    assert reply["code"] == "too_many_links"
+
+
 def run():
     terminologist, author, reviewer = account("terminologist"), account("author"), account("reviewer")
     call(terminologist, "/vocabularies", {"name": "Invented"})
+    check_link_limit(terminologist)
     earlier = {code(n): {code(p) for p in parents_of(n)} for n in range(TERMS)}
     later = revised(earlier)
     assert (load(terminologist, "first", earlier), load(terminologist, "second", later)) == (1, 2)
