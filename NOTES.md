@@ -16,3 +16,29 @@
 5. An approved list never changes until a reviewer accepts the new release's differences.
 6. A reviewer approves exactly what they were shown, even if someone else acts at the same time.
 7. A release is loaded whole or not at all, and never changes afterward.
+
+## Other rules
+- An exclusion wins even over a rule that includes the term by name.
+- An account keeps its one role, so a list's author can't review it. An admin only manages accounts.
+  To shut someone out, replace their token.
+- Everyone who is signed in may read every vocabulary and list. Any author may edit any draft.
+- Vocabularies and lists have unique names, and a vocabulary's releases have unique labels.
+- A release is later than another if it was loaded later, whatever their labels say. A list may skip
+  releases, but can't go back or move to another vocabulary. A release can't be deleted.
+- A release is refused whole if it has a repeated code, a parent that isn't a term, or a cycle. It
+  may have several roots. A parent that's listed twice counts once.
+- A term is the same in two releases if its code is. Codes are case-sensitive, and have 1 to 100
+  printable ASCII characters with no spaces. A term that's only renamed isn't a difference.
+- A release may have 1,000,000 terms and 2,000,000 links, in 128 MiB. A term may list 100 parents,
+  and its name may have 4,096 characters. Other names may have 200. Rules or picked codes may take
+  64 MiB.
+- A draft, or a definition to expand, is refused if a rule names a code that its release lacks. If
+  a later release retires that code, the rule does nothing there, and a report lists it under
+  `idle_rules`.
+- A report gives a term one link for each parent that it came or went by: the link to that parent if
+  it changed, and otherwise one changed link above it.
+- A list stays on its release until a reviewer accepts another, even if no term would move. A
+  release's differences are accepted all together.
+- A condensed definition is exact on the release that it was made for. A term is written as a branch
+  only if that saves rules. On a very deep or tangled hierarchy, the search for branches stops after
+  a fixed amount of work, and the definition is longer but still exact.

@@ -1,4 +1,110 @@
 # Clinical Code Set Builder
 
-An HTTP service on Postgres that expands and condenses lists of medical terms, and shows how a new
-release of a vocabulary would change each list. SPEC.md describes it, and NOTES.md has its rules.
+An HTTP service on Postgres that keeps lists of medical terms, over vocabularies in which a term can
+have several parents. It expands a definition into its terms, condenses hand-picked codes into a few
+rules, and shows a reviewer what a new release would do to each list, and why.
+
+## Running it
+Build it with `stet build`. It needs Postgres 14 or later, and creates its own tables.
+
+    export ADMIN_TOKEN=$(openssl rand -hex 16)
+    kit/bin/with-database tmp/main &
+
+That serves http://127.0.0.1:8080 on a development database. For a database of your own, set
+`DATABASE_URL` and run the program directly. `HOST` and `PORT` say where it listens, and `HOSTS`
+lists the names that it answers to.
+
+## An example
+This uses curl and python3, on a new database.
+
+    call() { curl -s "127.0.0.1:8080$2" -H "Authorization: Bearer $1" ${3:+--json "$3"}; echo; }
+    field() { python3 -c "import json, sys; print(json.load(sys.stdin)['$1'])"; }
+    account() {
+      id=$(call "$ADMIN_TOKEN" /accounts "{\"name\": \"$1\", \"role\": \"$2\"}" | field id)
+      call "$ADMIN_TOKEN" "/accounts/$id/token" '{}' | field token
+    }
+    tess=$(account Tess terminologist) ann=$(account Ann author) rob=$(account Rob reviewer)
+
+    call "$tess" /vocabularies '{"name": "Invented"}'
+    call "$tess" /vocabularies/1/releases '{"label": "2026", "terms": [
+      {"code": "FX", "name": "Fracture"}, {"code": "LES", "name": "Bone lesion"},
+      {"code": "RIB", "name": "Rib fracture", "parents": ["FX"]},
+      {"code": "HIP", "name": "Hip fracture", "parents": ["FX"]}]}'
+
+    # Three codes become one rule: include the branch FX.
+    call "$ann" /releases/1/condense '{"codes": ["FX", "RIB", "HIP"]}'
+
+    call "$ann" /lists '{"name": "Fractures", "release_id": 1, "rules": [
+      {"action": "include", "scope": "branch", "code": "FX"},
+      {"action": "exclude", "scope": "branch", "code": "LES"}]}'
+    call "$rob" /lists/1/draft
+    call "$rob" /lists/1/approve '{"revision": 1}'
+
+    call "$tess" /vocabularies/1/releases '{"label": "2027", "terms": [
+      {"code": "FX", "name": "Fracture"}, {"code": "LES", "name": "Bone lesion"},
+      {"code": "RIB", "name": "Rib fracture", "parents": ["FX"]},
+      {"code": "HIP", "name": "Hip fracture", "parents": ["FX", "LES"]}]}'
+
+    # HIP would leave, because of its new link to LES. It stays until Rob accepts that.
+    call "$rob" /lists/1/differences/2
+    call "$rob" /lists/1/accept '{"version": 1, "release_id": 2}'
+    call "$ann" /lists/1/approved
+
+## Routes
+An account is a `reader`, a `terminologist`, an `author`, a `reviewer` or an `admin`. Any of them
+may use a route that has no role here.
+
+| Route | Role | What it does |
+|-|-|-|
+| `POST /accounts` | admin | Adds an account, from its `name` and `role` |
+| `POST /accounts/:id/token` | admin | Gives it a new token, which ends the last |
+| `POST /vocabularies` | terminologist | Adds a vocabulary, from its `name` |
+| `POST /vocabularies/:id/releases` | terminologist | Loads a release, from its `label` and `terms` in any order |
+| `GET /vocabularies`, `/vocabularies/:id/releases`, `/releases/:id` | | Shows what's been loaded |
+| `GET /releases/:id/terms` | | Finds terms by `code`, `parent` or part of a `name` |
+| `POST /releases/:id/expand` | | Turns `rules` into `terms` |
+| `POST /releases/:id/condense` | | Turns `codes` into `rules` |
+| `POST /lists` | author | Drafts a list, from its `name`, `release_id` and `rules` |
+| `PUT /lists/:id` | author | Replaces those, given the `revision` that's being replaced |
+| `DELETE /lists/:id` | author | Deletes a draft |
+| `GET /lists`, `/lists/:id/draft` | | Shows the lists, or one's draft with its terms |
+| `POST /lists/:id/approve` | reviewer | Approves that `revision` of the draft, as version 1 |
+| `GET /lists/:id/approved` | | Shows the version in force, with its terms |
+| `GET /lists/:id/versions`, `/lists/:id/versions/:version` | | Shows a list's history |
+| `GET /releases/:id/impact` | | Counts the terms that would enter and leave each approved list |
+| `GET /lists/:id/differences/:release_id` | | Shows each of those terms, with its `causes` |
+| `POST /lists/:id/accept` | reviewer | Accepts the report that has this `version` and `release_id` |
+
+- A rule's `action` is `include` or `exclude`. Its `scope` is `term`, or `branch` for the term and
+  everything beneath it. The order of rules doesn't matter, and an exclusion always wins.
+- A cause's `change` is `term_added`, `term_removed`, `link_added` or `link_removed`. A link has its
+  `child` and `parent`, and the `action` of the branch that it leads into.
+- A reply with `items` is a page of up to 100. Pass its `next` as `after` for the following one.
+- A refusal has an `error`, and may have a `code` and the `terms` at fault. A write that's repeated
+  with the same `Idempotency-Key` header is done once, except that a token is always replaced.
+
+## What's proved, and what's only tested
+These are proved for every hierarchy and definition, of each calculation that returns:
+- Expanding gives just the terms that some rule includes and no rule excludes.
+- A term with any path to an excluded branch stays out, whatever its other parents are.
+- A condensed definition expands to exactly the picked codes. Condensing refuses them only if one
+  isn't in the release.
+- A list's differences have every term that enters or leaves, and no other. Each has at least one
+  cause, and each cause is true: the term is in only one release, or the link is, and lies on a path
+  from the term to a branch that a rule names.
+
+These are checked at run time by the database, and tested: a loaded term is never edited or removed,
+nor are an approved list's rules and versions. Each version has a reviewer, and a later release than
+the version before it.
+
+The rest is only tested:
+- That a hierarchy has the terms and links that were loaded, and that the routes pass the right
+  release and rules to those calculations and send their answers. Also the counts in an impact.
+- That a cause points the right way, so that a term enters by gaining an included branch or losing
+  an excluded one, and leaves by the reverse.
+- That a condensed definition is short: never longer than the list, and the shortest on small trees.
+- Roles, races between authors and reviewers, and crashes while loading or accepting a release.
+
+`slow/largest.sh` runs releases of a million terms. On four cores, one loads in about 20 s, and the
+other requests take 2 to 9 s, since each reads the releases that it needs. A report that replaces
+all of those terms took 11 s and 2.4 GB.
