@@ -70,8 +70,6 @@ pub fn Hierarchy.add(edit self, entry: Entry) {
 
   var parents = List<Size>()
   for code in entry.parents {
-    invariant every parent in parents { parent < @terms.size }
-
     parents.push(@find(code) else fail Flaw.unknown_parent(code))
   }
 

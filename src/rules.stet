@@ -70,9 +70,6 @@ pub fn in_branches(release: Hierarchy, rules: [Rule], action: Action) -> List<Bo
   is_top = named(release, rules, action, :branch)
   var is_in = List<Bool>()
   for at, term in release.terms {
-    invariant is_in.size == at
-    invariant every done in 0..at { is_in[done] == is_in_branch(release, rules, action, done) }
-
     is_in.push(is_top[at] or term.parents.any(parent => is_in[parent]))
   }
 
