@@ -139,11 +139,16 @@ test "a flawed release is refused whole, with the terms at fault" {
   })
 }
 
+// If the database goes away in the middle of a request, its idempotency key can't be freed. A retry
+// then gets 503 with a Retry-After until the hold on that key lapses.
+fn wait_for_key_to_lapse() { scenarios.wait(30s) }
+
 test "a release is loaded once and whole, whatever fails" {
   with_server(() => {
     loader = Team().terminologist.with_header("idempotency-key", "k")
     body = release_body("2026", "a; b a; c b")
     _ = simulate(() => loader.post("/vocabularies/1/releases", body))
+    wait_for_key_to_lapse()
     id = loader.post("/vocabularies/1/releases", body).int_at("id")
     expect loader.get("/vocabularies/1/releases").int_at("items.size") == 1
     expect codes_at(loader.get("/releases/{id}/terms"), "items") == "a b c"
@@ -463,6 +468,7 @@ test "a release is accepted once and whole, whatever fails" {
     codes = team.approved_codes(list)
     expect codes == "a c" or (codes == "a b" and reply.end is not :status(201))
 
+    wait_for_key_to_lapse()
     expect accept(reviewer, list, 1, later).int_at("version") == 2
     expect team.approved_codes(list) == "a c"
     expect reviewer.get("{list}/versions").int_at("items.size") == 2
