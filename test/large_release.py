@@ -4,39 +4,14 @@ plain search. It needs PROGRAM, PORT and an empty database in DATABASE_URL.
 
     large_release.py [TERMS [SHAPE]]
 """
-import json
-import os
 import random
-import secrets
-import subprocess
 import sys
-import time
-import urllib.error
-import urllib.request
+
+from service import account, call, serving
 
 TERMS = int(sys.argv[1]) if len(sys.argv) > 1 else 100_000
 SHAPE = sys.argv[2] if len(sys.argv) > 2 else "clinical"
-URL = f"http://127.0.0.1:{os.environ['PORT']}"
-ADMIN = secrets.token_hex(16)
 rng = random.Random(1)
-
-
-def call(token, path, body=None, refused_with=None):
-    data = None if body is None else json.dumps(body, separators=(",", ":")).encode()
-    headers = {"authorization": f"Bearer {token}", "content-type": "application/json"}
-    began = time.monotonic()
-    try:
-        reply = urllib.request.urlopen(urllib.request.Request(URL + path, data, headers), timeout=600).read()
-    except urllib.error.HTTPError as e:
-        reply = e.read()
-        assert e.code == refused_with, f"{path}: {e.code} {reply[:300]}"
-    print(f"{time.monotonic() - began:6.2f} s  {len(data or ''):>11,} in {len(reply):>11,} out  {path}")
-    return json.loads(reply)
-
-
-def account(role):
-    added = call(ADMIN, "/accounts", {"name": role, "role": role})
-    return call(ADMIN, f"/accounts/{added['id']}/token", {})["token"]
 
 
 def code(number):
@@ -158,19 +133,5 @@ def run():
     check_list(author, reviewer, "Scattered", rules, earlier, later)
 
 
-def wait_until_up():
-    for _ in range(600):
-        try:
-            return urllib.request.urlopen(URL + "/healthz", timeout=5)
-        except OSError:
-            time.sleep(0.1)
-    sys.exit("the server didn't start")
-
-
-server = subprocess.Popen([os.environ["PROGRAM"]], env={**os.environ, "ADMIN_TOKEN": ADMIN})
-try:
-    wait_until_up()
+with serving():
     run()
-finally:
-    server.terminate()
-    server.wait()
