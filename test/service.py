@@ -1,5 +1,5 @@
 """Starts the built server and calls it, for the scripts in this folder. It needs PROGRAM, PORT and
-an empty database in DATABASE_URL.
+an empty database in DATABASE_URL, and `sql` needs psql.
 """
 import contextlib
 import json
@@ -12,18 +12,21 @@ import urllib.error
 import urllib.request
 
 URL = f"http://127.0.0.1:{os.environ['PORT']}"
+DATABASE_URL = os.environ["DATABASE_URL"]
 ADMIN = secrets.token_hex(16)
 
 
-def call(token, path, body=None, refused_with=None):
+def call(token, path, body=None, refused_with=None, within=600):
     data = None if body is None else json.dumps(body, separators=(",", ":")).encode()
     headers = {"authorization": f"Bearer {token}", "content-type": "application/json"}
     began = time.monotonic()
     try:
-        reply = urllib.request.urlopen(urllib.request.Request(URL + path, data, headers), timeout=600).read()
+        reply = urllib.request.urlopen(urllib.request.Request(URL + path, data, headers), timeout=within).read()
     except urllib.error.HTTPError as e:
         reply = e.read()
         assert e.code == refused_with, f"{path}: {e.code} {reply[:300]}"
+    except TimeoutError:
+        sys.exit(f"{path} took over {within} s")
     print(f"{time.monotonic() - began:6.2f} s  {len(data or ''):>11,} in {len(reply):>11,} out  {path}")
     return json.loads(reply)
 
@@ -31,6 +34,10 @@ def call(token, path, body=None, refused_with=None):
 def account(role):
     added = call(ADMIN, "/accounts", {"name": role, "role": role})
     return call(ADMIN, f"/accounts/{added['id']}/token", {})["token"]
+
+
+def sql(statement):
+    return subprocess.check_output(["psql", "-XqAt", "-d", DATABASE_URL, "-c", statement], text=True).strip()
 
 
 def wait_until_up():
@@ -44,10 +51,15 @@ def wait_until_up():
 
 @contextlib.contextmanager
 def serving():
-    server = subprocess.Popen([os.environ["PROGRAM"]], env={**os.environ, "ADMIN_TOKEN": ADMIN})
+    """Runs the server on new tables, in a schema of their own. Yields that schema's name."""
+    schema = f"run_{secrets.token_hex(4)}"
+    sql(f"create schema {schema}")
+    address = f"{DATABASE_URL}{'&' if '?' in DATABASE_URL else '?'}schema={schema}"
+    settings = {**os.environ, "ADMIN_TOKEN": ADMIN, "DATABASE_URL": address}
+    server = subprocess.Popen([os.environ["PROGRAM"]], env=settings)
     try:
         wait_until_up()
-        yield
+        yield schema
     finally:
         server.terminate()
         server.wait()
