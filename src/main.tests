@@ -94,6 +94,7 @@ test "a release can be browsed by code, parent and name" {
     terms = "/releases/{id}/terms"
     expect team.author.get("{terms}?code=pathological").json_at("items")
       == `[{"code":"pathological","name":"The term pathological","parents":["fracture","lesion"]}]`
+    expect codes_at(team.author.get("{terms}?code=patho"), "items") == ""
     expect codes_at(team.author.get("{terms}?parent=lesion"), "items") == "cyst pathological tumor"
     expect codes_at(team.author.get("{terms}?name=%25"), "items") == ""
 
@@ -413,6 +414,23 @@ test "a reviewer sees what a release would change, and the list changes only whe
     expect team.approved_codes(list) == "fracture rib toe"
     expect codes_at(team.author.get("{list}/versions/1"), "terms") == "fracture hip rib"
     expect team.author.get("{list}/versions").int_at("items.1.release_id") == second
+  })
+}
+
+test "each version has its own terms in order of code, with the names that they had in its release" {
+  with_server(() => {
+    team = Team()
+    outline = "top; b top; a10 top; a1; a top; NULL top; B top; A"
+    list = team.publish("Most", team.load("2026", outline), "+top*")
+    renamed = release_body("2027", "{outline}; a2 top").replace("The term", "Renamed")
+    second = team.terminologist.post("/vocabularies/1/releases", renamed).int_at("id")
+    expect accept(team.reviewer, list, 1, second).status() == 201
+
+    (before, after) = (team.author.get("{list}/versions/1"), team.author.get("{list}/approved"))
+    expect codes_at(before, "terms") == "B NULL a a10 b top"
+    expect codes_at(after, "terms") == "B NULL a a10 a2 b top"
+    expect before.text_at("terms.3.name") == "The term a10"
+    expect after.text_at("terms.3.name") == "Renamed a10"
   })
 }
 

@@ -134,6 +134,16 @@ pub fn Release.read_hierarchy(self) -> Hierarchy {
   terms
 }
 
+// ## Finding terms by their codes
+
+// Postgres plans from statistics that may be older than a release. It then takes that release to
+// have one term, and may read all of it to find each code. This turns sorting off until the
+// transaction ends, so that `order by code` takes the index of codes, whatever the statistics say.
+// To find one code, write `code between x and x`, since with `=` there's nothing to put in order.
+pub fn use_code_index(edit tx: Tx) {
+  _ = tx.one<Text>("select set_config('enable_sort', 'off', true)")
+}
+
 // ## Browsing
 
 fn list_releases(_: SignedIn<Text>, edit tx: Tx, id: Int, paging: Paging) -> Page<Release> {
@@ -154,11 +164,14 @@ fn list_terms(
 ) -> Page<Entry> {
   _ = error.found(tx.find<Release>(access.releases(), id))
   var rows = access.terms().where("release_id = {id}")
-  if filter.code is some(code) { rows = rows.where("code = {code}") }
+  if filter.code is some(code) { rows = rows.where("code between {code} and {code}") }
   if filter.parent is some(parent) { rows = rows.where("{parent} = any(parents)") }
   if filter.name is some(part) {
     rows = rows.where("name ilike '%' || {db.escape_like(part)} || '%'")
   }
 
+  // A search may have to read the whole release anyway, which is quicker without the index.
+  is_search = filter.code is none and (filter.parent is not none or filter.name is not none)
+  if not is_search { use_code_index(edit tx) }
   tx.page<Entry>(rows, "code", paging.page())
 }

@@ -114,12 +114,19 @@ fn show_version(_: SignedIn<Text>, id: Int, version: Int) -> ApprovedList {
 // way of expanding can alter an approved list.
 fn with_terms(version: Version) -> ApprovedList {
   list = lists.find(version.list_id)
-  terms = db.all<Member>("""
-    select code, name from {access.terms()}
-    where release_id = {version.release_id} and code in (
-      select unnest(codes) from {access.versions()}
-      where list_id = {version.list_id} and version = {version.version})
-    order by code
-    """)
+  var terms = db.snapshot(tx => {
+    releases.use_code_index(edit tx)
+
+    // The limit keeps this a lookup for each code, and not a join that Postgres could rearrange.
+    tx.all<Member>("""
+      select found.code, found.name from {access.versions()}, unnest(codes) listed (code), lateral (
+        select code, name from {access.terms()}
+        where release_id = {version.release_id} and code between listed.code and listed.code
+        order by code limit 1) found
+      where list_id = {version.list_id} and version = {version.version}
+      """)
+  })
+
+  terms.sort_by(member => member.code[..])
   ApprovedList { name: list.name, approval: format.Flat(version), rules: list.rules(), terms }
 }
