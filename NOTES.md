@@ -1,11 +1,7 @@
 # Notes
 
 ## Open questions
-- **May an approved list's rules be edited?** SPEC.md lets an approved list change only when a
-  reviewer accepts a release's differences, so they may not. If those differences are unwanted, the
-  list stays on its release, and an author drafts a new list.
-- **How few is "a few branch rules"?** Finding the fewest is a set-cover problem once terms have
-  several parents. So the service looks for a short definition, which may not be the shortest.
+None.
 
 ## Rules that must always hold
 1. A list has every term that its rules include and don't exclude, and no other.
@@ -16,9 +12,15 @@
 5. An approved list never changes until a reviewer accepts the new release's differences.
 6. A reviewer approves exactly what they were shown, even if someone else acts at the same time.
 7. A release is loaded whole or not at all, and never changes afterward.
+8. An approved list can be read promptly from the moment that a reviewer approves or accepts it,
+   however many releases came before, and without anyone tending the database.
+9. Each version gives exactly the terms that were approved, in order of code, with the names that
+   they had in that version's release.
 
 ## Other rules
 - An exclusion wins even over a rule that includes the term by name.
+- An approved list's rules are never edited in place. If a release's differences are unwanted, the
+  list stays on its release, and an author drafts a new list.
 - An account keeps its one role, so a list's author can't review it. An admin only manages accounts.
   To shut someone out, replace their token.
 - Everyone who is signed in may read every vocabulary and list. Any author may edit any draft.
@@ -39,6 +41,7 @@
   it changed, and otherwise one changed link above it.
 - A list stays on its release until a reviewer accepts another, even if no term would move. A
   release's differences are accepted all together.
-- A condensed definition is exact on the release that it was made for. A term is written as a branch
-  only if that saves rules. On a very deep or tangled hierarchy, the search for branches stops after
-  a fixed amount of work, and the definition is longer but still exact.
+- A condensed definition is exact on the release that it was made for. It should be short, but
+  needn't be the shortest possible. A term is written as a branch only if that saves rules. On a
+  very deep or tangled hierarchy, the search for branches stops after a fixed amount of work, and
+  the definition is longer but still exact.

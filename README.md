@@ -103,8 +103,17 @@ The rest is only tested:
 - That a cause points the right way, so that a term enters by gaining an included branch or losing
   an excluded one, and leaves by the reverse.
 - That a condensed definition is short: never longer than the list, and the shortest on small trees.
+- That a version gives the terms that were approved, in order of code, with its own release's names.
+- That a version is as quick to read on a release that's just been loaded as on an old one. No route
+  reads many more terms than it needs, even if Postgres's statistics are missing or old, though a
+  search by `name` or `parent` may read its whole release. These tests need psql and Postgres 15 or
+  later.
 - Roles, races between authors and reviewers, and crashes while loading or accepting a release.
 
 `slow/largest.sh` runs releases of a million terms. On four cores, one loads in about 20 s, and the
 other requests take 2 to 9 s, since each reads the releases that it needs. A report that replaces
 all of those terms took 11 s and 2.4 GB.
+
+Reading an approved list takes time by the list's size and not the release's: about 0.1 s for 30,000
+terms, and 3 s for a million. `slow/release_day.sh` reads lists straight after releases are accepted,
+with real idle time between the loads.
