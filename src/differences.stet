@@ -18,7 +18,20 @@ pub Move is Json
 
 // ## What a report has to say
 
-// Whether only `here` has the link, and it's on a path from the term at `at` up to a rule's branch.
+// Whether a path leads up from the term at `at` to `top`, by links that both releases have.
+pub spec fn keeps_path(here: Hierarchy, there: Hierarchy, at: Int, top: Str) -> Bool {
+  decreases at
+
+  if not 0 <= at < here.terms.size { return false }
+  here.terms[at].code == top or any parent in here.terms[at].parents {
+    parent < at
+      and there.has_link(here.terms[at].code, here.terms[parent].code)
+      and keeps_path(here, there, parent, top)
+  }
+}
+
+// Whether only `here` has the link, and it's the first such link on a path from the term at `at` up
+// to a rule's branch.
 pub spec fn is_cut(
   here: Hierarchy,
   there: Hierarchy,
@@ -28,12 +41,28 @@ pub spec fn is_cut(
 ) -> Bool {
   here.has_link(link.child, link.parent)
     and not there.has_link(link.child, link.parent)
-    and here.is_within(at, link.child)
+    and keeps_path(here, there, at, link.child)
     and here.find(link.parent) is some(parent)
     and rules.is_in_branch(here, definition, link.action, parent)
 }
 
-pub spec fn explains(
+// Whether the link is a cut that matters: without it, `there` has no other way to include the term,
+// or to exclude it.
+pub spec fn is_to_blame(
+  here: Hierarchy,
+  there: Hierarchy,
+  definition: [Rule],
+  code: Str,
+  link: Link,
+) -> Bool {
+  here.find(code) is some(at)
+    and is_cut(here, there, definition, at, link)
+    and not (there.find(code) is some(other)
+      and rules.is_covered(there, definition, link.action, other))
+}
+
+// A term enters by being new, by gaining an included branch, or by losing an excluded one.
+pub spec fn brings_in(
   earlier: Hierarchy,
   later: Hierarchy,
   definition: [Rule],
@@ -42,22 +71,30 @@ pub spec fn explains(
 ) -> Bool {
   match cause {
     :link_added(link) =>
-      later.find(code) is some(at) and is_cut(later, earlier, definition, at, link)
+      link.action == :include and is_to_blame(later, earlier, definition, code, link)
     :link_removed(link) =>
-      earlier.find(code) is some(at) and is_cut(earlier, later, definition, at, link)
+      link.action == :exclude and is_to_blame(earlier, later, definition, code, link)
     :term_added => earlier.find(code) is none and later.find(code) is not none
-    :term_removed => earlier.find(code) is not none and later.find(code) is none
+    :term_removed => false
   }
 }
 
-pub spec fn is_explained(
+// A term leaves by being retired, by losing an included branch, or by gaining an excluded one.
+pub spec fn takes_out(
   earlier: Hierarchy,
   later: Hierarchy,
   definition: [Rule],
-  move: Move,
+  code: Str,
+  cause: Cause,
 ) -> Bool {
-  move.causes.size > 0
-    and every cause in move.causes { explains(earlier, later, definition, move.code, cause) }
+  match cause {
+    :link_added(link) =>
+      link.action == :exclude and is_to_blame(later, earlier, definition, code, link)
+    :link_removed(link) =>
+      link.action == :include and is_to_blame(earlier, later, definition, code, link)
+    :term_added => false
+    :term_removed => earlier.find(code) is not none and later.find(code) is none
+  }
 }
 
 // ## Comparing
@@ -74,8 +111,15 @@ pub fn compare(earlier: Hierarchy, later: Hierarchy, definition: [Rule]) -> Diff
       == (is_listed(earlier, definition, code) and not is_listed(later, definition, code))
   }
 
-  claim every move in result.entering { is_explained(earlier, later, definition, move) }
-  claim every move in result.leaving { is_explained(earlier, later, definition, move) }
+  claim every move in result.entering {
+    move.causes.size > 0
+      and every cause in move.causes { brings_in(earlier, later, definition, move.code, cause) }
+  }
+
+  claim every move in result.leaving {
+    move.causes.size > 0
+      and every cause in move.causes { takes_out(earlier, later, definition, move.code, cause) }
+  }
 
   Differences {
     entering: moves(later, earlier, definition, :entering),
@@ -94,11 +138,7 @@ fn moves(inside: Hierarchy, outside: Hierarchy, definition: [Rule], way: Way) ->
   }
 
   claim every move in result {
-    if way == :entering {
-      is_explained(outside, inside, definition, move)
-    } else {
-      is_explained(inside, outside, definition, move)
-    }
+    is_explained(inside, outside, definition, way, move.code, move.causes)
   }
 
   is_inside = rules.expand(inside, definition)
@@ -109,6 +149,10 @@ fn moves(inside: Hierarchy, outside: Hierarchy, definition: [Rule], way: Way) ->
 
   var found = List<Move>()
   for at, term in inside.terms {
+    invariant every move in found {
+      is_explained(inside, outside, definition, way, move.code, move.causes)
+    }
+
     if not is_inside[at] { continue }
     causes: List<Cause> = match outside.find(term.code) {
       none => [way.of_term()] + including[at].map(link => way.of_inside(link))
@@ -119,11 +163,41 @@ fn moves(inside: Hierarchy, outside: Hierarchy, definition: [Rule], way: Way) ->
         + excluding[other].map(link => way.of_outside(link))
     }
 
+    prove causes.size > 0
+    prove if not (outside.find(term.code) is some(other) and is_included_outside[other]) {
+      every link in including[at] {
+        link.action == :include and is_to_blame(inside, outside, definition, term.code, link)
+      }
+    }
+
+    prove if outside.find(term.code) is some(other) {
+      every link in excluding[other] {
+        link.action == :exclude and is_to_blame(outside, inside, definition, term.code, link)
+      }
+    }
+
+    prove is_explained(inside, outside, definition, way, term.code, causes)
     found.push(Move { code: term.code, name: term.name, causes })
   }
 
   found.sort_by(move => move.code[..])
   found
+}
+
+spec fn is_explained(
+  inside: Hierarchy,
+  outside: Hierarchy,
+  definition: [Rule],
+  way: Way,
+  code: Str,
+  causes: [Cause],
+) -> Bool {
+  causes.size > 0 and every cause in causes {
+    match way {
+      :entering => brings_in(outside, inside, definition, code, cause)
+      :leaving => takes_out(inside, outside, definition, code, cause)
+    }
+  }
 }
 
 // The cause when only the inside has a term, when only it has a link, and when only the outside
@@ -156,7 +230,10 @@ fn cuts(here: Hierarchy, there: Hierarchy, definition: [Rule], action: Action) -
     var links = List<Link>()
     if is_in_here[at] and not (there.find(term.code) is some(other) and is_in_there[other]) {
       for index, parent in term.parents {
-        invariant every link in links { is_cut(here, there, definition, at, link) }
+        invariant every link in links {
+          link.action == action and is_cut(here, there, definition, at, link)
+        }
+
         invariant if links.is_empty() {
           every earlier in term.parents[..index] { not is_in_here[earlier] }
         }
@@ -188,7 +265,9 @@ spec fn are_cuts(
   links: [Link],
 ) -> Bool {
   0 <= at < here.terms.size
-    and (every link in links { is_cut(here, there, definition, at, link) })
+    and (every link in links {
+      link.action == action and is_cut(here, there, definition, at, link)
+    })
     and if there.find(here.terms[at].code) is some(other) {
       links.size > 0
         or not rules.is_in_branch(here, definition, action, at)

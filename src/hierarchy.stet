@@ -52,16 +52,11 @@ pub fn Hierarchy.unknown(self, codes: [Code]) -> List<Code> {
 }
 
 pub fn Hierarchy.has_link(self, child: Str, parent: Str) -> Bool {
+  claim result == any term in @terms {
+    term.code == child and any above in term.parents { @terms[above].code == parent }
+  }
+
   @find(child) is some(at) and @terms[at].parents.any(each => @terms[each].code == parent)
-}
-
-// Whether the term at this position is the one with the code `top`, or is beneath it.
-pub spec fn Hierarchy.is_within(self, at: Int, top: Str) -> Bool {
-  decreases at
-
-  if not 0 <= at < @terms.size { return false }
-  @terms[at].code == top
-    or any parent in @terms[at].parents { parent < at and @is_within(parent, top) }
 }
 
 // Adds a term whose parents have all been added.
