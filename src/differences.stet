@@ -97,6 +97,58 @@ pub spec fn takes_out(
   }
 }
 
+// Whether the link is the one from `at` to its parent, or if that's unchanged, a cut above it.
+pub spec fn is_by_parent(
+  here: Hierarchy,
+  there: Hierarchy,
+  definition: [Rule],
+  at: Int,
+  parent: Int,
+  link: Link,
+) -> Bool {
+  if not (0 <= at < here.terms.size and 0 <= parent < here.terms.size) { return false }
+  if there.has_link(here.terms[at].code, here.terms[parent].code) {
+    is_cut(here, there, definition, parent, link)
+  } else {
+    link.child == here.terms[at].code and link.parent == here.terms[parent].code
+  }
+}
+
+// If only `here` includes the term, or only it excludes it, each parent that does so has a link.
+pub spec fn blames_each_parent(
+  here: Hierarchy,
+  there: Hierarchy,
+  definition: [Rule],
+  action: Action,
+  code: Str,
+  causes: [Cause],
+) -> Bool {
+  at = here.find(code) else return true
+  (there.find(code) is some(other) and rules.is_covered(there, definition, action, other))
+    or every parent in here.terms[at].parents {
+      if rules.is_in_branch(here, definition, action, parent) {
+        any cause in causes {
+          cause is :link_added(link) | :link_removed(link)
+            and link.action == action
+            and is_by_parent(here, there, definition, at, parent, link)
+        }
+      }
+    }
+}
+
+// Whether nothing is left out of the reasons why the term is listed in `inside` and not `outside`.
+pub spec fn has_every_cause(
+  inside: Hierarchy,
+  outside: Hierarchy,
+  definition: [Rule],
+  code: Str,
+  causes: [Cause],
+) -> Bool {
+  (outside.find(code) is not none or any cause in causes { cause is :term_added | :term_removed })
+    and blames_each_parent(inside, outside, definition, :include, code, causes)
+    and blames_each_parent(outside, inside, definition, :exclude, code, causes)
+}
+
 // ## Comparing
 
 // Returns the terms that enter and leave, each in order of their codes.
@@ -121,6 +173,14 @@ pub fn compare(earlier: Hierarchy, later: Hierarchy, definition: [Rule]) -> Diff
       and every cause in move.causes { takes_out(earlier, later, definition, move.code, cause) }
   }
 
+  claim every move in result.entering {
+    has_every_cause(later, earlier, definition, move.code, move.causes)
+  }
+
+  claim every move in result.leaving {
+    has_every_cause(earlier, later, definition, move.code, move.causes)
+  }
+
   Differences {
     entering: moves(later, earlier, definition, :entering),
     leaving: moves(earlier, later, definition, :leaving),
@@ -141,6 +201,10 @@ fn moves(inside: Hierarchy, outside: Hierarchy, definition: [Rule], way: Way) ->
     is_explained(inside, outside, definition, way, move.code, move.causes)
   }
 
+  claim every move in result {
+    has_every_cause(inside, outside, definition, move.code, move.causes)
+  }
+
   is_inside = rules.expand(inside, definition)
   is_outside = rules.expand(outside, definition)
   is_included_outside = rules.covered(outside, definition, :include)
@@ -151,6 +215,10 @@ fn moves(inside: Hierarchy, outside: Hierarchy, definition: [Rule], way: Way) ->
   for at, term in inside.terms {
     invariant every move in found {
       is_explained(inside, outside, definition, way, move.code, move.causes)
+    }
+
+    invariant every move in found {
+      has_every_cause(inside, outside, definition, move.code, move.causes)
     }
 
     if not is_inside[at] { continue }
@@ -177,6 +245,9 @@ fn moves(inside: Hierarchy, outside: Hierarchy, definition: [Rule], way: Way) ->
     }
 
     prove is_explained(inside, outside, definition, way, term.code, causes)
+    prove blames_each_parent(inside, outside, definition, :include, term.code, causes)
+    prove blames_each_parent(outside, inside, definition, :exclude, term.code, causes)
+    prove has_every_cause(inside, outside, definition, term.code, causes)
     found.push(Move { code: term.code, name: term.name, causes })
   }
 
@@ -219,6 +290,9 @@ fn Way.of_outside(self, link: Link) -> Cause {
 fn cuts(here: Hierarchy, there: Hierarchy, definition: [Rule], action: Action) -> List<List<Link>> {
   claim result.size == here.terms.size
   claim every at in 0..result.size { are_cuts(here, there, definition, action, at, result[at]) }
+  claim every at in 0..result.size {
+    has_every_cut(here, there, definition, action, at, result[at])
+  }
 
   is_in_here = rules.in_branches(here, definition, action)
   is_in_there = rules.in_branches(there, definition, action)
@@ -226,6 +300,9 @@ fn cuts(here: Hierarchy, there: Hierarchy, definition: [Rule], action: Action) -
   for at, term in here.terms {
     invariant all.size == at
     invariant every done in 0..at { are_cuts(here, there, definition, action, done, all[done]) }
+    invariant every done in 0..at {
+      has_every_cut(here, there, definition, action, done, all[done])
+    }
 
     var links = List<Link>()
     if is_in_here[at] and not (there.find(term.code) is some(other) and is_in_there[other]) {
@@ -236,6 +313,12 @@ fn cuts(here: Hierarchy, there: Hierarchy, definition: [Rule], action: Action) -
 
         invariant if links.is_empty() {
           every earlier in term.parents[..index] { not is_in_here[earlier] }
+        }
+
+        invariant every earlier in term.parents[..index] {
+          if is_in_here[earlier] {
+            any link in links { is_by_parent(here, there, definition, at, earlier, link) }
+          }
         }
 
         if not is_in_here[parent] { continue }
@@ -272,5 +355,23 @@ spec fn are_cuts(
       links.size > 0
         or not rules.is_in_branch(here, definition, action, at)
         or rules.is_in_branch(there, definition, action, other)
+    }
+}
+
+spec fn has_every_cut(
+  here: Hierarchy,
+  there: Hierarchy,
+  definition: [Rule],
+  action: Action,
+  at: Int,
+  links: [Link],
+) -> Bool {
+  if not 0 <= at < here.terms.size { return false }
+  (there.find(here.terms[at].code) is some(other)
+      and rules.is_in_branch(there, definition, action, other))
+    or every parent in here.terms[at].parents {
+      if rules.is_in_branch(here, definition, action, parent) {
+        any link in links { is_by_parent(here, there, definition, at, parent, link) }
+      }
     }
 }
