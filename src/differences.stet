@@ -149,9 +149,16 @@ pub spec fn has_every_cause(
     and blames_each_parent(outside, inside, definition, :exclude, code, causes)
 }
 
+// Whether no code is repeated or out of order, and each has the name that this release gives it.
+pub spec fn is_tidy(release: Hierarchy, moves: [Move]) -> Bool {
+  (every i in 0..moves.size {
+    every j in 0..i { moves[j].code < moves[i].code }
+  }) and every move in moves { release.has_term(move.code, move.name) }
+}
+
 // ## Comparing
 
-// Returns the terms that enter and leave, each in order of their codes.
+// Returns the terms that enter and leave, once each and in order of their codes.
 pub fn compare(earlier: Hierarchy, later: Hierarchy, definition: [Rule]) -> Differences {
   claim every code: Text {
     result.entering.any(move => move.code == code)
@@ -163,6 +170,7 @@ pub fn compare(earlier: Hierarchy, later: Hierarchy, definition: [Rule]) -> Diff
       == (is_listed(earlier, definition, code) and not is_listed(later, definition, code))
   }
 
+  claim is_tidy(later, result.entering) and is_tidy(earlier, result.leaving)
   claim every move in result.entering {
     move.causes.size > 0
       and every cause in move.causes { brings_in(earlier, later, definition, move.code, cause) }
@@ -197,6 +205,7 @@ fn moves(inside: Hierarchy, outside: Hierarchy, definition: [Rule], way: Way) ->
       == (is_listed(inside, definition, code) and not is_listed(outside, definition, code))
   }
 
+  claim is_tidy(inside, result)
   claim every move in result {
     is_explained(inside, outside, definition, way, move.code, move.causes)
   }
@@ -213,6 +222,11 @@ fn moves(inside: Hierarchy, outside: Hierarchy, definition: [Rule], way: Way) ->
 
   var found = List<Move>()
   for at, term in inside.terms {
+    invariant every move in found {
+      inside.find(move.code) is some(done) and done < at and inside.has_term(move.code, move.name)
+    }
+
+    invariant found.all_distinct(move => move.code)
     invariant every move in found {
       is_explained(inside, outside, definition, way, move.code, move.causes)
     }

@@ -51,6 +51,10 @@ pub fn Hierarchy.unknown(self, codes: [Code]) -> List<Code> {
   found
 }
 
+pub spec fn Hierarchy.has_term(self, code: Str, name: Str) -> Bool {
+  @find(code) is some(at) and @terms[at].name == name
+}
+
 pub fn Hierarchy.has_link(self, child: Str, parent: Str) -> Bool {
   claim result == any term in @terms {
     term.code == child and any above in term.parents { @terms[above].code == parent }

@@ -40,6 +40,12 @@ pub spec fn is_listed(release: Hierarchy, rules: [Rule], code: Str) -> Bool {
   release.find(code) is some(at) and is_member(release, rules, at)
 }
 
+// Whether these are the codes that are listed, once each.
+pub spec fn are_listed_codes(release: Hierarchy, rules: [Rule], codes: [Text]) -> Bool {
+  codes.all_distinct(code => code)
+    and every code: Text { codes.has(code) == is_listed(release, rules, code) }
+}
+
 // ## Expanding
 // A set of terms is a flag for each position in the hierarchy.
 
@@ -98,15 +104,24 @@ pub fn expand(release: Hierarchy, rules: [Rule]) -> List<Bool> {
 
 pub data Member is Json, Row { code: Text, name: Text }
 
-// The terms that a definition expands to, in order of their codes.
+// The terms that a definition expands to, once each and in order of their codes.
 pub fn members(release: Hierarchy, rules: [Rule]) -> List<Member> {
   claim every code: Text {
     result.any(member => member.code == code) == is_listed(release, rules, code)
   }
 
+  claim every i in 0..result.size {
+    every j in 0..i { result[j].code < result[i].code }
+  }
+
+  claim every member in result { release.has_term(member.code, member.name) }
+
   is_in = expand(release, rules)
   var found = List<Member>()
   for at, term in release.terms {
+    invariant every member in found { release.find(member.code) is some(done) and done < at }
+    invariant found.all_distinct(member => member.code)
+
     if is_in[at] { found.push(Member { code: term.code, name: term.name }) }
   }
 

@@ -38,7 +38,10 @@ pub data Version is Json, Row {
 pub data NewVersion { list_id: Int, version: Int, release_id: Int, codes: List<Text> }
 pub data Saved is Json { version: Int }
 
+// The codes that a version saves. Its `term_count` is how many there are.
 pub fn expanded_codes(request: Request, release: Hierarchy, definition: [Rule]) -> List<Text> {
+  claim if succeeds { rules.are_listed_codes(release, definition, result) }
+
   request.compute(() => rules.members(release, definition).map(member => member.code))
 }
 
