@@ -389,3 +389,55 @@ spec fn has_every_cut(
       }
     }
 }
+
+// ## Counting
+
+pub data Counts { entering: Int, leaving: Int }
+
+// How many terms would enter and leave a list that now has the `approved` codes.
+pub fn count(approved: [Text], later: Hierarchy, definition: [Rule]) -> Counts {
+  claim result.leaving == approved.count(code => not is_listed(later, definition, code))
+  claim result.entering - result.leaving == rules.members(later, definition).size - approved.size
+
+  is_in = rules.expand(later, definition)
+  staying = approved.count(code => later.find(code) is some(at) and is_in[at])
+  Counts { entering: is_in.count(flag => flag) - staying, leaving: approved.size - staying }
+}
+
+// Counting from the codes that a version saved gives the sizes of the report that a reviewer sees.
+pub proof fn counts_match_report(
+  earlier: Hierarchy,
+  later: Hierarchy,
+  definition: [Rule],
+  approved: [Text],
+) {
+  require rules.are_listed_codes(earlier, definition, approved)
+  claim count(approved, later, definition).entering
+    == compare(earlier, later, definition).entering.size
+  claim count(approved, later, definition).leaving
+    == compare(earlier, later, definition).leaving.size
+
+  report = compare(earlier, later, definition)
+  listed = rules.members(later, definition).map(member => "{member.code}")
+  same_size(
+    report.leaving.map(move => "{move.code}"),
+    approved.filter(code => not is_listed(later, definition, code)),
+  )
+  same_size(
+    report.entering.map(move => "{move.code}"),
+    listed.filter(code => not is_listed(earlier, definition, code)),
+  )
+  same_size(
+    approved.filter(code => is_listed(later, definition, code)),
+    listed.filter(code => is_listed(earlier, definition, code)),
+  )
+}
+
+proof fn same_size(a: [Text], b: [Text]) {
+  require a.all_distinct(code => code), b.all_distinct(code => code)
+  require every code in a { b.has(code) }, every code in b { a.has(code) }
+  claim a.size == b.size
+
+  pigeonhole(a, code => code, b)
+  pigeonhole(b, code => code, a)
+}

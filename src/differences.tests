@@ -95,7 +95,7 @@ fn expect_moves(moves: [Move], inside: [Entry], outside: [Entry], definition: [R
 
 // The later release is the earlier one with a few edits, or else one that has nothing to do with
 // it.
-test "a report agrees with the model" (
+test "a report and its counts agree with the model" (
   first: DrawnRelease,
   edits: DrawnRelease,
   dropped: samples.Number?,
@@ -115,4 +115,7 @@ test "a report agrees with the model" (
   found = compare(samples.build(earlier), samples.build(later), definition)
   expect_moves(found.entering, later, earlier, definition, :entering)
   expect_moves(found.leaving, earlier, later, definition, :leaving)
+
+  expect count(samples.model_expand(earlier, definition), samples.build(later), definition)
+    == Counts { entering: found.entering.size, leaving: found.leaving.size }
 }

@@ -115,12 +115,14 @@ pub fn members(release: Hierarchy, rules: [Rule]) -> List<Member> {
   }
 
   claim every member in result { release.has_term(member.code, member.name) }
+  claim result.size == expand(release, rules).count(flag => flag)
 
   is_in = expand(release, rules)
   var found = List<Member>()
   for at, term in release.terms {
     invariant every member in found { release.find(member.code) is some(done) and done < at }
     invariant found.all_distinct(member => member.code)
+    invariant found.size == is_in[..at].count(flag => flag)
 
     if is_in[at] { found.push(Member { code: term.code, name: term.name }) }
   }

@@ -102,14 +102,13 @@ fn impact(request: Request, later: Hierarchy, waiting: Waiting) -> Impact {
     """)
 
   request.compute(() => {
-    is_listed = rules.expand(later, list.rules())
-    staying = approved.count(code => later.find(code) is some(at) and is_listed[at])
+    counts = differences.count(approved, later, list.rules())
     Impact {
       list_id: list.id,
       name: list.name,
       version: waiting.version,
-      entering_count: is_listed.count(flag => flag) - staying,
-      leaving_count: approved.size - staying,
+      entering_count: counts.entering,
+      leaving_count: counts.leaving,
       idle_rule_count: idle_rules(later, list.rules()).size,
     }
   })
