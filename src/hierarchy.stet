@@ -46,6 +46,10 @@ pub fn Hierarchy.find(self, code: Str) -> Size? {
 
 // Returns those of the codes that no term has, in order and once each.
 pub fn Hierarchy.unknown(self, codes: [Code]) -> List<Code> {
+  claim every code: Code {
+    result.has(code) == (codes.has(code) and @find(code) is none)
+  }
+
   var found = codes.filter(code => @find(code) is none).sorted()
   found.dedup()
   found
@@ -63,8 +67,28 @@ pub fn Hierarchy.has_link(self, child: Str, parent: Str) -> Bool {
   @find(child) is some(at) and @terms[at].parents.any(each => @terms[each].code == parent)
 }
 
+// Whether the term at this position has the entry's code, name and parents.
+pub spec fn Hierarchy.is_entry(self, at: Int, entry: Entry) -> Bool {
+  if not 0 <= at < @terms.size { return false }
+  term = @terms[at]
+  term.code == entry.code
+    and term.name == entry.name
+    and term.parents.size == entry.parents.size
+    and every index, parent in term.parents { @terms[parent].code == entry.parents[index] }
+}
+
 // Adds a term whose parents have all been added.
 pub fn Hierarchy.add(edit self, entry: Entry) {
+  claim succeeds
+    == ((old self).find(entry.code) is none
+      and entry.parents.all(code => (old self).find(code) is not none))
+  claim if fails { identical(self, old self) }
+  claim if succeeds {
+    @terms.size == old @terms.size + 1
+      and @terms[..old @terms.size] == old @terms
+      and @is_entry(old @terms.size, entry)
+  }
+
   if @positions.has(entry.code) { fail Flaw.duplicate_code(entry.code) }
 
   var parents = List<Size>()
