@@ -123,31 +123,126 @@ pub fn Hierarchy.with_ancestors(self, flags: [Bool]) -> List<Bool> {
   raised
 }
 
+// ## Loading
+
+// Whether two entries are the same term, whatever the order of their parents and any repeats.
+pub spec fn Entry.is_same_term(self, other: Entry) -> Bool {
+  @code == other.code
+    and @name == other.name
+    and (every code in @parents { other.parents.has(code) })
+    and every code in other.parents { @parents.has(code) }
+}
+
+// Whether no code is repeated, and each entry comes after all of its parents.
+pub spec fn is_parents_first(entries: [Entry]) -> Bool {
+  entries.all_distinct(entry => entry.code) and every at, entry in entries {
+    every code in entry.parents {
+      any above in 0..at { entries[above].code == code }
+    }
+  }
+}
+
 // Returns the entries in an order in which they can be added, with each link listed once.
 pub fn parents_first(entries: [Entry]) -> List<Entry> {
-  var indexes = Map<Text, Int>()
-  for index, entry in entries {
-    if indexes.has(entry.code) { fail Flaw.duplicate_code(entry.code) }
-    indexes[entry.code] = index
-  }
-
-  var links = graph.Graph.new()
-  for entry in entries {
-    for code in entry.parents {
-      links.add(indexes.get(code) else fail Flaw.unknown_parent(code))
+  claim if succeeds { result.size == entries.size and is_parents_first(result) }
+  claim if succeeds {
+    every entry in entries {
+      any kept in result { kept.is_same_term(entry) }
     }
-
-    links.end_node()
   }
 
+  claim if succeeds {
+    every kept in result {
+      any entry in entries { kept.is_same_term(entry) }
+    }
+  }
+
+  claim if succeeds {
+    every kept in result { kept.parents.all_distinct(code => code) }
+  }
+
+  claim if fails Flaw.duplicate_code(code) { entries.count(entry => entry.code == code) > 1 }
+  claim if fails Flaw.unknown_parent(code) {
+    entries.any(entry => entry.parents.has(code)) and entries.all(entry => entry.code != code)
+  }
+
+  links = links_between(entries)
   order = links.reverse_toposort() catch cycle {
     fail Flaw.cycle(cycle.nodes.map(index => entries[index].code))
   }
 
-  order.map(index => {
-    var entry = copy entries[index]
-    entry.parents.sort()
-    entry.parents.dedup()
-    entry
-  })
+  proof pigeonhole(range_list(0, entries.size), index => index, order.map(index => Int(index)))
+  prove order.all_distinct(index => index)
+  prove every at, index in order {
+    every code in entries[index].parents {
+      any above in 0..at { entries[order[above]].code == code }
+    }
+  }
+
+  order.map(index => entries[index].with_parents_once())
+}
+
+// A graph with a node for each entry, which leads to its parents.
+fn links_between(entries: [Entry]) -> graph.Graph {
+  claim if succeeds {
+    result.node_count == entries.size and entries.all_distinct(entry => entry.code)
+  }
+
+  claim if succeeds {
+    every child, entry in entries {
+      every code in entry.parents {
+        any parent in 0..entries.size {
+          entries[parent].code == code and result.has_edge(child, u32.wrap(parent))
+        }
+      }
+    }
+  }
+
+  claim if fails Flaw.duplicate_code(code) { entries.count(entry => entry.code == code) > 1 }
+  claim if fails Flaw.unknown_parent(code) {
+    entries.any(entry => entry.parents.has(code)) and entries.all(entry => entry.code != code)
+  }
+
+  var indexes = Map<Text, Size>()
+  for index, entry in entries {
+    invariant every done in 0..index { indexes.get(entries[done].code) == done }
+    invariant every code, done in indexes { done < index and entries[done].code == code }
+
+    if indexes.has(entry.code) { fail Flaw.duplicate_code(entry.code) }
+    indexes[entry.code] = index
+  }
+
+  var links = List<(Int, Int)>()
+  for child, entry in entries {
+    invariant every done in 0..child {
+      every code in entries[done].parents {
+        indexes.get(code) is some(parent) and links.has((done, parent))
+      }
+    }
+
+    for index, code in entry.parents {
+      invariant every done in 0..child {
+        every above in entries[done].parents {
+          indexes.get(above) is some(parent) and links.has((done, parent))
+        }
+      }
+
+      invariant every above in entry.parents[..index] {
+        indexes.get(above) is some(parent) and links.has((child, parent))
+      }
+
+      links.push((child, indexes.get(code) else fail Flaw.unknown_parent(code)))
+    }
+  }
+
+  graph.Graph.from_edges(entries.size, links) else panic("a release has under 2^30 terms and links")
+}
+
+fn Entry.with_parents_once(self) -> Entry {
+  claim result.is_same_term(self) and result.parents.all_distinct(code => code)
+
+  var entry = copy self
+  entry.parents.sort()
+  entry.parents.dedup()
+  entry
 }
