@@ -22,7 +22,7 @@ test "any proposal is made exact" (
   proposed: List<DrawnRule>,
 ) {
   entries = drawn.entries()
-  release = samples.build(entries)
+  release = Hierarchy.of(entries)
   is_picked = release.terms.map(term => picks.any(number => term.code == "t{number}"))
   definition = complete(release, is_picked, proposed.map(each => each.rule()))
   expect samples.model_expand(entries, definition) == samples.flagged(release, is_picked)
@@ -75,7 +75,7 @@ test "a condensed definition is exact, and no longer than the list" (
   picks: [Bool; 9],
 ) {
   entries = drawn.entries()
-  release = samples.build(entries)
+  release = Hierarchy.of(entries)
   is_picked = picks[..release.terms.size]
   definition = condense(release, is_picked)
   expect samples.model_expand(entries, definition) == samples.flagged(release, is_picked)
@@ -97,7 +97,7 @@ test "in a tree, no definition is shorter" (parents: [u8; 7], picks: [Bool; 7]) 
   var outline = "t0"
   for number in 1..7 { outline.add("; t{number} t{Int(parents[number]) % number}") }
   entries = samples.entries(outline)
-  release = samples.build(entries)
+  release = Hierarchy.of(entries)
   choices = entries.flat_map(entry => {
     samples.definition("+{entry.code} +{entry.code}* -{entry.code} -{entry.code}*")
   })

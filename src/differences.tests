@@ -112,10 +112,10 @@ test "a report and its counts agree with the model" (
 
   (earlier, later) = (first.entries(), second.entries())
   definition = drawn_rules.first_items(4).map(each => each.rule())
-  found = compare(samples.build(earlier), samples.build(later), definition)
+  found = compare(Hierarchy.of(earlier), Hierarchy.of(later), definition)
   expect_moves(found.entering, later, earlier, definition, :entering)
   expect_moves(found.leaving, earlier, later, definition, :leaving)
 
-  expect count(samples.model_expand(earlier, definition), samples.build(later), definition)
+  expect count(samples.model_expand(earlier, definition), Hierarchy.of(later), definition)
     == Counts { entering: found.entering.size, leaving: found.leaving.size }
 }

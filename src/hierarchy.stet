@@ -182,6 +182,48 @@ pub fn parents_first(entries: [Entry]) -> List<Entry> {
   order.map(index => entries[index].with_parents_once())
 }
 
+// What a release goes through between being loaded and being used, without the database. The server
+// stores what `parents_first` returns, and adds each entry as it reads them back.
+pub fn Hierarchy.of(loaded: [Entry]) -> Hierarchy {
+  claim succeeds == parents_first(loaded) returns _
+  claim if succeeds {
+    every code: Text {
+      every name: Text {
+        result.has_term(code, name)
+          == loaded.any(entry => entry.code == code and entry.name == name)
+      }
+    }
+  }
+
+  claim if succeeds {
+    every child: Text {
+      every parent: Text {
+        result.has_link(child, parent)
+          == loaded.any(entry => entry.code == child and entry.parents.any(code => code == parent))
+      }
+    }
+  }
+
+  stored = parents_first(loaded)
+  var built = Hierarchy.empty()
+  for at, entry in stored {
+    invariant built.terms.size == at
+    invariant every done in 0..at { built.is_entry(done, stored[done]) }
+
+    built.add(entry)
+  }
+
+  prove every entry in stored {
+    every parent in entry.parents { built.has_link(entry.code, parent) }
+  }
+
+  prove every entry in loaded {
+    every parent in entry.parents { built.has_link(entry.code, parent) }
+  }
+
+  built
+}
+
 // A graph with a node for each entry, which leads to its parents.
 fn links_between(entries: [Entry]) -> graph.Graph {
   claim if succeeds {

@@ -22,6 +22,6 @@ test "an excluded term stays out, though a rule includes it by name" {
 
 test "expanding agrees with the model" (drawn: DrawnRelease, drawn_rules: List<DrawnRule>) {
   (entries, rules) = (drawn.entries(), drawn_rules.map(each => each.rule()))
-  release = samples.build(entries)
+  release = Hierarchy.of(entries)
   expect samples.flagged(release, expand(release, rules)) == samples.model_expand(entries, rules)
 }

@@ -12,13 +12,7 @@ pub fn entries(outline: Str) -> List<Entry> {
   })
 }
 
-pub fn build(entries: [Entry]) -> Hierarchy {
-  var built = Hierarchy.empty()
-  for entry in hierarchy.parents_first(entries) { built.add(entry) }
-  built
-}
-
-pub fn outlined(outline: Str) -> Hierarchy { build(entries(outline)) }
+pub fn outlined(outline: Str) -> Hierarchy { Hierarchy.of(entries(outline)) }
 
 pub const fractures: Str = """
   disorder; injury disorder; lesion disorder; arm_disorder disorder; cyst lesion; tumor lesion;
