@@ -102,5 +102,40 @@ pub Migrations is db.Schema {
             and later.vocabulary_id = earlier.vocabulary_id and later.id > earlier.id)
         """,
     ),
+    // A release has a place for each of its terms, and commits only once all are filled. So there's
+    // never room to add one later. These are triggers of our own, because db_rules does work for
+    // each term, which more than doubles the time that a load takes.
+    db.step(
+      "term_has_place",
+      """
+        create function term_has_place() returns trigger
+        language plpgsql set search_path from current as $$ begin
+          if exists (
+            select 1 from added join release on release.id = added.release_id
+            where added.position not between 0 and release.term_count - 1
+          ) then
+            raise check_violation using constraint = 'term_has_place';
+          end if;
+          return null;
+        end $$;
+        create trigger term_has_place after insert on term referencing new table as added
+        for each statement execute function term_has_place()
+        """,
+    ).ignorable(),
+    // Without `enable_seqscan`, old statistics could have this read every release's terms.
+    db.step(
+      "release_is_whole",
+      """
+        create function release_is_whole() returns trigger
+        language plpgsql set search_path from current set enable_seqscan = off as $$ begin
+          if new.term_count <> (select count(*) from term where release_id = new.id) then
+            raise check_violation using constraint = 'release_is_whole';
+          end if;
+          return null;
+        end $$;
+        create constraint trigger release_is_whole after insert on release initially deferred
+        for each row execute function release_is_whole()
+        """,
+    ).ignorable(),
   ]
 }

@@ -173,6 +173,50 @@ test "the database refuses to change a release" {
   })
 }
 
+test "the database refuses to add a term to a release that's been loaded" {
+  with_server(() => {
+    team = Team()
+    (first, _) = (team.load("2026", "a; b a"), team.load("2027", "a; b a; c a"))
+    for (position, rule) in [(-1, "term_has_place"), (1, "term_pkey"), (2, "term_has_place")] {
+      expect objection("insert into term values ({first}, {position}, 'c', 'C', array['a'])")
+        .contains(rule)
+    }
+
+    expect codes_at(team.author.get("/releases/{first}/terms"), "items") == "a b"
+  })
+}
+
+// Adds a release that says it has two terms, and a term at each of these positions.
+fn release_with(positions: [Int]) -> sql.Statement {
+  """
+    with added as (
+      insert into release (vocabulary_id, label, term_count) values (1, '2026', 2) returning id)
+    insert into term
+    select id, place, 't' || place, 'A term', array[]::text[]
+    from added, unnest({positions}::bigint[]) place
+    """
+}
+
+test "the database refuses a release that lacks some of its terms" {
+  with_server(() => {
+    _ = Team()
+    expect objection(release_with([])).contains("release_is_whole")
+    expect objection(release_with([0])).contains("release_is_whole")
+    expect objection(release_with([0, 2])).contains("term_has_place")
+    expect objection(release_with([0, 1])) == "none"
+  })
+}
+
+test "when two releases are loaded at once, each has just its own terms" {
+  with_server(() => {
+    team = Team()
+    outlines = ["a; b a", "a; c a; d c"]
+    ids = tasks.map_index(2, i => team.load("Release {i}", outlines[i]))
+    expect ids.map(id => codes_at(team.author.get("/releases/{id}/terms"), "items"))
+      == ["a b", "a c d"]
+  })
+}
+
 // ## Expanding and condensing
 
 fn rules_body(text: Str) -> Text {

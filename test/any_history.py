@@ -77,19 +77,25 @@ def check(schema, history, code_length):
 
     call(author, "/lists", {"name": "Old", "release_id": old_id, "rules": RULES})
     call(reviewer, "/lists/1/approve", {"revision": 1})
-    new_id, new_terms = load(terminologist, "new", codes, TERMS)
-    release = f"/releases/{new_id}"
     complaints = []
     total = rows_read_so_far(schema)
 
-    def needs(rows, path, body=None, token=reviewer):
+    def has_read(rows, what):
         nonlocal total
-        reply = call(token, path, body)
         before, total = total, rows_read_so_far(schema)
         if total - before > 2 * rows + PAGE:
-            complaints.append(f"{path} read {total - before:,} terms, and needs {rows:,}")
+            complaints.append(f"{what} read {total - before:,} terms, and needs {rows:,}")
+
+    def needs(rows, path, body=None, token=reviewer):
+        reply = call(token, path, body)
+        has_read(rows, path)
         return reply
 
+    # The database counts a new release's terms before it commits.
+    new_id, new_terms = load(terminologist, "new", codes, TERMS)
+    has_read(TERMS, "Loading")
+
+    release = f"/releases/{new_id}"
     needs(TERMS, f"{release}/expand", {"rules": RULES})
     needs(TERMS, f"{release}/condense", {"codes": ["Top"]})
     needs(TERMS, f"{release}/impact")
