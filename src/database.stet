@@ -137,5 +137,14 @@ pub Migrations is db.Schema {
         for each row execute function release_is_whole()
         """,
     ).ignorable(),
+    db_rules.on_insert(
+      "first_version_is_the_draft",
+      "list_version",
+      """
+        new.version <> 1
+          or exists (select 1 from code_list where id = new.list_id and drafted_on = new.release_id)
+        """,
+    ).ignorable(),
+    db_rules.on_update("role_is_final", "account", "new.role = old.role").ignorable(),
   ]
 }

@@ -421,6 +421,31 @@ test "the database refuses to change an approved list" {
   })
 }
 
+fn first_version(list_id: Int, release_id: Int) -> sql.Statement {
+  """
+    insert into list_version (list_id, version, release_id, codes, reviewer_id)
+    values ({list_id}, 1, {release_id}, array['a'], 4)
+    """
+}
+
+test "the database refuses a first version on any release but its draft's" {
+  with_server(() => {
+    team = Team()
+    ids = ["2025", "2026", "2027"].map(label => team.load(label, "a"))
+    _ = team.draft("All", ids[1], "+a")
+    expect objection(first_version(1, ids[0])).contains("first_version_is_the_draft")
+    expect objection(first_version(1, ids[2])).contains("first_version_is_the_draft")
+    expect objection(first_version(1, ids[1])) == "none"
+  })
+}
+
+test "the database refuses to make an author a reviewer" {
+  with_server(() => {
+    _ = add_account(:author)
+    expect objection("update account set role = 'reviewer' where id = 2").contains("role_is_final")
+  })
+}
+
 // ## New releases
 
 // Returns the path of a list that's been approved.
