@@ -20,6 +20,11 @@ import ./versions
 import ./vocabularies
 
 fn add_routes(edit router: http.Router<Text>) {
+  // A stranger can do nothing but ask whether the server is up.
+  claim before http.Router.adds(_, route, _) {
+    route.entry is :credential | :staff or route.text == "GET /healthz"
+  }
+
   accounts.add_routes(edit router)
   vocabularies.add_routes(edit router)
   releases.add_routes(edit router)

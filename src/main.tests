@@ -3,6 +3,7 @@ import json
 import keys { FakeKeys }
 import sql
 import tasks
+import server/access_test { Customer }
 import server/db { Schema }
 import server/scenarios { Reply, TestClient, anonymous, as_user }
 import server/test_db
@@ -647,4 +648,56 @@ test "each write takes one role, and a stranger can do nothing" {
     expect anonymous().post("/releases/{first}/expand", rules_body("+a")).status() == 401
     expect anonymous().post("/releases/{first}/condense", `{"codes":["a"]}`).status() == 401
   })
+}
+
+// Sends a request that works to each route that takes a body, and says which writes each role may
+// use. A route that's added later is refused to all of them until it's listed here.
+fn set_up_roles(name: Str) -> Customer {
+  [reader, terminologist, author, reviewer, other_admin] =
+    Role.all.map(role => add_account(role)) else panic("a new role needs its routes listed here")
+  team = Team { terminologist, author, reviewer }
+  vocabulary =
+    terminologist.post("/vocabularies", json.object().put("name", name).finish()).int_at("id")
+  ids = ["a", "a; b a", "a; c a"].map(outline => {
+    team.try_load("{name} {outline}", outline, vocabulary).int_at("id")
+  })
+
+  expect reader.post("/releases/{ids[0]}/expand", rules_body("+a*")).status() == 200
+  expect reader.post("/releases/{ids[0]}/condense", `{"codes":["a"]}`).status() == 200
+  expect accept(reviewer, team.publish("{name} approved", ids[0], "+a*"), 1, ids[1]).status() == 201
+  draft = team.draft("{name} draft", ids[0], "+a")
+  expect author.put(draft, edit_body(1, "{name} draft", ids[0], "+a* -a")).status() == 200
+
+  writes = "POST PUT PATCH DELETE /* except /releases/:id/expand /releases/:id/condense"
+  Customer {
+    people: [terminologist, author, reviewer, reader, other_admin],
+    refused: [
+      (reader, writes),
+      (terminologist, "{writes} /vocabularies /vocabularies/:id/releases"),
+      (author, "{writes} /lists /lists/:id"),
+      (reviewer, "{writes} /lists/:id/approve /lists/:id/accept"),
+      (other_admin, "{writes} /accounts /accounts/:id/token"),
+    ],
+    never_changes: [
+      ([reader, terminologist, author, reviewer], "select account::text from account order by 1"),
+      (
+        [reader, author, reviewer, other_admin],
+        "select vocabulary::text from vocabulary order by 1",
+      ),
+      ([reader, author, reviewer, other_admin], "select release::text from release order by 1"),
+      (
+        [reader, terminologist, reviewer, other_admin],
+        "select code_list::text from code_list order by 1",
+      ),
+      (
+        [reader, terminologist, author, other_admin],
+        "select list_version::text from list_version order by 1",
+      ),
+    ],
+  }
+}
+
+test "every route keeps to the roles, even one that's added later" {
+  set_time_limit(5m)
+  access_test.run(with_server, set_up_roles, [:shared("/*")], read_rows: test_db.rows)
 }
