@@ -7,7 +7,9 @@ import server/access_test { Customer }
 import server/db { Schema }
 import server/scenarios { Reply, TestClient, anonymous, as_user }
 import server/test_db
-import ./samples
+import ./hierarchy { Entry }
+import ./rules { Member, Rule }
+import ./samples { DrawnRelease, DrawnRule }
 
 with scenarios
 
@@ -594,6 +596,148 @@ test "a release's impact has every approved list that has yet to accept it" {
     expect impacts(team.reviewer.get(path)) == ["Same +0 -0"]
     third = team.load("2028", "a; c a; x")
     expect impacts(team.reviewer.get("/releases/{third}/impact")) == ["Changed +0 -1", "Same +0 -1"]
+  })
+}
+
+// ## Any history
+// The proofs stop at the database and the routes, so this checks whole histories against a model.
+
+// A step names a list or a release by its position, counting round again if there are too few.
+type Step =
+  | load(DrawnRelease)
+  | edit_draft(list: u8, release: u8, definition: [DrawnRule; 3])
+  | approve(list: u8)
+  | accept(list: u8, release: u8)
+
+type Steps = List<Step> where it.size <= 10
+
+// `approved_on` has the release of each version. Ids count from 1, and these positions from 0.
+data ModelList {
+  rules: List<Rule>,
+  drafted_on: Int,
+  revision: Int = 1,
+  approved_on: List<Int> = [],
+}
+
+type Model { team: Team, releases: List<List<Entry>> = [], lists: List<ModelList> = [] }
+
+fn Model.load(edit self, drawn: DrawnRelease) {
+  label = "{@releases.size}"
+  entries = drawn.entries().map(entry => Entry { ..entry, name: "{entry.name} of {label}" })
+  body = json.object().put("label", label).put("terms", entries).finish()
+  id = @team.terminologist.post("/vocabularies/1/releases", body).int_at("id")
+  expect @team.author.get("/releases/{id}/terms").json_at("items")
+    == json.encode(entries.map(entry => Entry { ..entry, parents: entry.parents.sorted() }))
+  @releases.push(entries)
+}
+
+// Leaves out the rules whose codes the release lacks, since a draft can't have those.
+fn Model.rules_for(self, release: Int, drawn: [DrawnRule]) -> List<Rule> {
+  drawn
+    .map(each => each.rule())
+    .filter(rule => @releases[release].any(entry => entry.code == rule.code))
+}
+
+fn draft_fields(list: Int, release: Int, definition: [Rule]) -> json.Writer {
+  json.object().put("name", "List {list}").put("release_id", release + 1).put("rules", definition)
+}
+
+fn Model.draft(edit self, drawn: [DrawnRule]) {
+  definition = @rules_for(0, drawn)
+  expect @team.author.post("/lists", draft_fields(@lists.size, 0, definition).finish()).status()
+    == 201
+  @lists.push(ModelList { rules: definition, drafted_on: 0 })
+}
+
+fn Model.take_step(edit self, step: Step) {
+  match step {
+    :load(drawn) => @load(drawn)
+    :edit_draft(which, onto, drawn) => {
+      (at, release) = (Int(which) % @lists.size, Int(onto) % @releases.size)
+      definition = @rules_for(release, drawn)
+      edit list = @lists[at]
+      body = draft_fields(at, release, definition).put("revision", list.revision).finish()
+      is_allowed = list.approved_on.is_empty()
+      expect @team.author.put("/lists/{at + 1}", body).status()
+        == if is_allowed { 200 } else { 409 }
+      if is_allowed {
+        list = ModelList { rules: definition, drafted_on: release, revision: list.revision + 1 }
+      }
+    }
+    :approve(which) => {
+      at = Int(which) % @lists.size
+      edit list = @lists[at]
+      is_allowed = list.approved_on.is_empty()
+      expect @team.approve("/lists/{at + 1}", list.revision).status()
+        == if is_allowed { 201 } else { 409 }
+      if is_allowed { list.approved_on.push(list.drafted_on) }
+    }
+    :accept(which, onto) => {
+      (at, release) = (Int(which) % @lists.size, Int(onto) % @releases.size)
+      edit list = @lists[at]
+      is_allowed = list.approved_on.last() is some(current) and current < release
+      expect accept(@team.reviewer, "/lists/{at + 1}", list.approved_on.size, release + 1).status()
+        == if is_allowed { 201 } else { 409 }
+      if is_allowed { list.approved_on.push(release) }
+    }
+  }
+}
+
+fn Model.terms(self, list: ModelList, release: Int) -> List<Member> {
+  codes = samples.model_expand(@releases[release], list.rules)
+  @releases[release]
+    .filter(entry => codes.has(entry.code))
+    .map(entry => Member { code: entry.code, name: entry.name })
+}
+
+// The codes that a list has on one release and not on another.
+fn Model.only_on(self, list: ModelList, release: Int, other: Int) -> List<Text> {
+  shared = samples.model_expand(@releases[other], list.rules)
+  samples.model_expand(@releases[release], list.rules).filter(code => not shared.has(code))
+}
+
+fn Model.expect_same_lists(self) {
+  (client, newest) = (@team.reviewer, @releases.size - 1)
+  var expected_impacts = List<Text>()
+  for at, list in @lists {
+    path = "/lists/{at + 1}"
+    expect client.get("{path}/draft").json_at("terms") == json.encode(@terms(list, list.drafted_on))
+    for index, release in list.approved_on {
+      (reply, terms) = (client.get("{path}/versions/{index + 1}"), @terms(list, release))
+      expect reply.json_at("terms") == json.encode(terms)
+        and reply.int_at("term_count") == terms.size
+    }
+
+    current = list.approved_on.last() else continue
+    expect client.get("{path}/approved").json_at("terms") == json.encode(@terms(list, current))
+    if current == newest { continue }
+
+    (entering, leaving) = (@only_on(list, newest, current), @only_on(list, current, newest))
+    report = client.get("{path}/differences/{newest + 1}")
+    expect codes_at(report, "entering") == entering.join(" ")
+    expect codes_at(report, "leaving") == leaving.join(" ")
+    expected_impacts.push("List {at} +{entering.size} -{leaving.size}")
+  }
+
+  expect impacts(client.get("/releases/{newest + 1}/impact")) == expected_impacts
+}
+
+test "lists, versions, reports and impacts agree with the model after every step" (
+  releases: [DrawnRelease; 2],
+  definitions: [[DrawnRule; 3]; 2],
+  steps: Steps,
+) {
+  set_time_limit(120s)
+  with_server(() => {
+    var model = Model { team: Team() }
+    for drawn in releases { model.load(drawn) }
+    for drawn in definitions { model.draft(drawn) }
+    model.take_step(:approve(0))
+    model.expect_same_lists()
+    for step in steps {
+      model.take_step(step)
+      model.expect_same_lists()
+    }
   })
 }
 
