@@ -14,10 +14,20 @@ import ./api
 import ./database
 import ./definitions
 import ./drafts
+import ./lists
 import ./releases
 import ./upgrades
 import ./versions
 import ./vocabularies
+
+// No route saves a version without checking, in the same transaction, that list's draft or its
+// latest version. An earlier check could be overtaken by an author or another reviewer.
+claim before versions.save(_, _, new) inside db.change {
+  lists.check_draft(id: new.list_id) returned _
+    or upgrades.check_is_next(list_id: new.list_id, version: new.version) returned _
+}
+
+claim never uses access.writable_versions except [versions.save]
 
 fn add_routes(edit router: http.Router<Text>) {
   // A stranger can do nothing but ask whether the server is up.

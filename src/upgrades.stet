@@ -138,12 +138,16 @@ fn expand_on_release(
   NewVersion { list_id: id, version: version.version + 1, release_id: release.id, codes }
 }
 
-fn accept(reviewer: Reviewer, edit tx: Tx, new: NewVersion) -> Created<Saved> {
-  // Another reviewer may have accepted a release while this one was being expanded.
+// Another reviewer may have accepted a release while this one was being expanded.
+pub fn check_is_next(edit tx: Tx, list_id: Int, version: Int) {
   overtaken_by = tx.one<Int>("""
     select version from {access.versions()}
-    where list_id = {new.list_id} and version >= {new.version} order by version desc limit 1
+    where list_id = {list_id} and version >= {version} order by version desc limit 1
     """)
   if overtaken_by is some(current) { fail stale_version(current) }
+}
+
+fn accept(reviewer: Reviewer, edit tx: Tx, new: NewVersion) -> Created<Saved> {
+  check_is_next(edit tx, new.list_id, new.version)
   versions.save(reviewer, edit tx, new)
 }
