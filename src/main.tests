@@ -242,6 +242,18 @@ test "a definition is expanded over a release" {
   })
 }
 
+test "a release that was stored in part, before the database refused that, isn't expanded" {
+  inserts: [Sql] = [
+    "insert into vocabulary (name) values ('Old')",
+    "insert into release (vocabulary_id, label, term_count) values (1, 'Whole', 1), (1, 'Part', 2)",
+    "insert into term values (1, 0, 'a', 'A', array[]::text[]), (2, 0, 'a', 'A', array[]::text[])",
+  ]
+  test_db.run(main, database.Migrations.steps[..15], inserts: inserts, () => {
+    expect codes_at(admin().post("/releases/1/expand", rules_body("+a*")), "terms") == "a"
+    expect admin().post("/releases/2/expand", rules_body("+a*")).status() == 500
+  })
+}
+
 test "a hand-picked list is condensed to rules that expand to it again" {
   with_server(() => {
     team = Team()
@@ -439,6 +451,15 @@ test "the database refuses a first version on any release but its draft's" {
     expect objection(first_version(1, ids[0])).contains("first_version_is_the_draft")
     expect objection(first_version(1, ids[2])).contains("first_version_is_the_draft")
     expect objection(first_version(1, ids[1])) == "none"
+  })
+}
+
+test "a version that has a code which its release lacks isn't shown without it" {
+  with_server(() => {
+    team = Team()
+    list = team.draft("All", team.load("2026", "b"), "+b")
+    expect objection(first_version(1, 1)) == "none"
+    expect team.author.get("{list}/approved").status() == 500
   })
 }
 

@@ -131,6 +131,7 @@ pub fn Release.read_hierarchy(self) -> Hierarchy {
     }
   }
 
+  if terms.terms.size != @term_count { fail error.new(500, "a release lacks some of its terms") }
   terms
 }
 

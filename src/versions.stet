@@ -130,6 +130,10 @@ fn with_terms(version: Version) -> ApprovedList {
       """)
   })
 
+  if terms.size != version.term_count {
+    fail error.new(500, "a version has a code that its release lacks")
+  }
+
   terms.sort_by(member => member.code[..])
   ApprovedList { name: list.name, approval: format.Flat(version), rules: list.rules(), terms }
 }
