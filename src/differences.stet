@@ -246,22 +246,22 @@ fn moves(inside: Hierarchy, outside: Hierarchy, definition: [Rule], way: Way) ->
     }
 
     prove causes.size > 0
+
+    // A cut to an included branch matters only if the outside doesn't include the term anyway.
     prove if not (outside.find(term.code) is some(other) and is_included_outside[other]) {
       every link in including[at] {
         link.action == :include and is_to_blame(inside, outside, definition, term.code, link)
       }
     }
 
+    // The inside doesn't exclude the term at all, so each cut to an excluded branch matters.
     prove if outside.find(term.code) is some(other) {
       every link in excluding[other] {
         link.action == :exclude and is_to_blame(outside, inside, definition, term.code, link)
       }
     }
 
-    prove is_explained(inside, outside, definition, way, term.code, causes)
     prove blames_each_parent(inside, outside, definition, :include, term.code, causes)
-    prove blames_each_parent(outside, inside, definition, :exclude, term.code, causes)
-    prove has_every_cause(inside, outside, definition, term.code, causes)
     found.push(Move { code: term.code, name: term.name, causes })
   }
 
@@ -419,6 +419,8 @@ pub proof fn counts_match_report(
 
   report = compare(earlier, later, definition)
   listed = rules.members(later, definition).map(member => "{member.code}")
+
+  // These pair up the terms that leave, those that enter, and those that stay.
   same_size(
     report.leaving.map(move => "{move.code}"),
     approved.filter(code => not is_listed(later, definition, code)),

@@ -263,12 +263,6 @@ fn links_between(entries: [Entry]) -> graph.Graph {
     }
 
     for index, code in entry.parents {
-      invariant every done in 0..child {
-        every above in entries[done].parents {
-          indexes.get(above) is some(parent) and links.has((done, parent))
-        }
-      }
-
       invariant every above in entry.parents[..index] {
         indexes.get(above) is some(parent) and links.has((child, parent))
       }

@@ -122,6 +122,8 @@ pub fn members(release: Hierarchy, rules: [Rule]) -> List<Member> {
   for at, term in release.terms {
     invariant every member in found { release.find(member.code) is some(done) and done < at }
     invariant found.all_distinct(member => member.code)
+
+    // Each flag gives one member, so counting flags is as good as listing them.
     invariant found.size == is_in[..at].count(flag => flag)
 
     if is_in[at] { found.push(Member { code: term.code, name: term.name }) }
