@@ -112,6 +112,20 @@ test "a release can be browsed by code, parent and name" {
   })
 }
 
+test "a term keeps 100 parents, even those whose codes are special in a Postgres array" {
+  with_server(() => {
+    team = Team()
+    parents = List.filled_by(94, at => "p{at}") + ["NULL", `"`, `\`, `{a}`, "a,b", "'"]
+    id = team.load("2026", "child {parents.join(" ")}; {parents.join("; ")}")
+    expect team.author.get("/releases/{id}/terms?code=child").json_at("items.0.parents")
+      == json.encode(parents.sorted())
+    for parent in parents.last_items(7) {
+      expanded = team.author.post("/releases/{id}/expand", rules_body("+{parent}* -{parent}"))
+      expect codes_at(expanded, "terms") == "child"
+    }
+  })
+}
+
 test "a flawed release is refused whole, with the terms at fault" {
   with_server(() => {
     team = Team()
@@ -311,6 +325,16 @@ test "an author drafts a list, edits it and deletes it" {
   })
 }
 
+test "any author may edit a draft, and becomes the author of that revision" {
+  with_server(() => {
+    team = Team()
+    list = team.draft("All", team.load("2026", "a"), "+a")
+    expect team.reviewer.get("{list}/draft").int_at("author_id") == 3
+    expect add_account(:author).put(list, edit_body(1, "All", 1, "+a*")).status() == 200
+    expect team.reviewer.get("{list}/draft").int_at("author_id") == 5
+  })
+}
+
 test "a draft needs a release that has its codes, and a name of its own" {
   with_server(() => {
     team = Team()
@@ -415,6 +439,25 @@ test "when an edit races an approval, the reviewer approves what they saw or not
     } else {
       expect statuses == [409, 200]
       expect refusal(team.author.get("{list}/approved")) == "409 not_approved"
+    }
+  })
+}
+
+test "when a deletion races an approval, the list is either approved or gone" {
+  with_server(() => {
+    team = Team()
+    list = team.draft("All", team.load("2026", "a; b a"), "+a*")
+    (delayed, delay) = (each(0, 1), each(0us, 100us, 1ms, 10ms, 20ms, 50ms))
+    statuses = tasks.map_index(2, i => {
+      if i == delayed { _ = tasks.sleep(delay) }
+      if i == 0 { team.approve(list).status() } else { team.author.delete(list).status() }
+    })
+
+    if statuses == [201, 409] {
+      expect team.approved_codes(list) == "a b"
+    } else {
+      expect statuses == [404, 204]
+      expect team.author.get("{list}/approved").status() == 404
     }
   })
 }
