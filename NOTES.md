@@ -39,6 +39,8 @@ None.
   `idle_rules`.
 - A report gives a term one link for each parent that it came or went by: the link to that parent if
   it changed, and otherwise one changed link above it.
+- A report doesn't blame a new link to an included branch if the term was included anyway, nor the
+  loss of one if it still is.
 - A list stays on its release until a reviewer accepts another, even if no term would move. A
   release's differences are accepted all together.
 - A condensed definition is exact on the release that it was made for. It should be short, but

@@ -85,30 +85,50 @@ may use a route that has no role here.
 
 ## What's proved, and what's only tested
 These are proved for every hierarchy and definition, of each calculation that returns:
-- Expanding gives just the terms that some rule includes and no rule excludes.
+- Putting a release in order and building its hierarchy keeps exactly the terms, names and links
+  that were loaded. A repeated code or a missing parent that it's refused for is real.
+- Expanding gives just the terms that some rule includes and no rule excludes, once each, in order
+  of code and with their names. The codes that are worked out for a version are those, once each.
 - A term with any path to an excluded branch stays out, whatever its other parents are.
 - A condensed definition expands to exactly the picked codes. Condensing refuses them only if one
   isn't in the release.
-- A list's differences have every term that enters or leaves, and no other. Each has at least one
-  cause, and each cause is true: the term is in only one release, or the link is, and lies on a path
-  from the term to a branch that a rule names.
-
-These are checked at run time by the database, and tested: a loaded term is never edited or removed,
-nor are an approved list's rules and versions. Each version has a reviewer, and a later release than
-the version before it.
-
-The rest is only tested:
-- That a hierarchy has the terms and links that were loaded, and that the routes pass the right
-  release and rules to those calculations and send their answers. Also the counts in an impact.
-- That a cause points the right way, so that a term enters by gaining an included branch or losing
+- A list's differences have every term that enters or leaves, and no other, once each and in order
+  of code. Each has at least one cause.
+- Each cause points the right way. A term enters by being new, gaining an included branch or losing
   an excluded one, and leaves by the reverse.
+- A link is blamed only if one release lacks it, and has no other way to include the term, or to
+  exclude it. It's the first such link on a path from the term up to a branch that a rule names.
+- No cause is left out. Each parent that a term came or went by has a link, and a new or retired
+  term says so.
+- An impact's counts of terms that enter and leave are the sizes of that list's differences, given
+  the codes that were worked out for its version.
+
+These are proved of every route, including any that's added later:
+- Each but `/healthz` needs a signed-in caller. Telling who that is, and their role, is only tested.
+- A version is saved only after a check of that list's draft or its latest version, in the same
+  transaction. That it's the right one of those checks, and what each refuses, is only tested.
+
+These are checked at run time, and tested:
+- The database commits a release only with as many terms as it says it has. After that it refuses to
+  edit the release, or to add, edit or remove a term.
+- It refuses to edit or remove an approved list's rules and versions, or to change an account's role.
+- It refuses a version that has no reviewer, a first version that isn't on its draft's release, and
+  any other that isn't on a later release of the same vocabulary.
+- A read fails with 500 if a version, or a release that it expands, is missing any of its terms.
+
+No proof sees what a SQL statement does, so the rest is only tested:
+- That a release comes back from the database as it was stored, and that the routes pass the right
+  release and rules to those calculations, and save or send their answers. Generated histories of
+  loads, edits, approvals and acceptances are compared with a model after every step.
+- That a release is refused for a cycle only if it has one, and which rules a report calls idle.
 - That a condensed definition is short: never longer than the list, and the shortest on small trees.
 - That a version gives the terms that were approved, in order of code, with its own release's names.
 - That a version is as quick to read on a release that's just been loaded as on an old one. No route
   reads many more terms than it needs, even if Postgres's statistics are missing or old, though a
   search by `name` or `parent` may read its whole release. These tests need psql and Postgres 15 or
   later.
-- Roles, races between authors and reviewers, and crashes while loading or accepting a release.
+- That each write takes its one role. The test finds the routes itself, so it tries new ones too.
+- Races between loads, authors and reviewers, and crashes while loading or accepting a release.
 
 `slow/largest.sh` runs releases of a million terms. On four cores, one loads in about 20 s, and the
 other requests take 2 to 9 s, since each reads the releases that it needs. A report that replaces
