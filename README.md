@@ -114,7 +114,7 @@ These are checked at run time, and tested:
 - It refuses to edit or remove an approved list's rules and versions, or to change an account's role.
 - It refuses a version that has no reviewer, a first version that isn't on its draft's release, and
   any other that isn't on a later release of the same vocabulary.
-- A read fails with 500 if a version, or a release that it expands, is missing any of its terms.
+- Expanding a release, or reading a version, fails with 500 if any of its terms is missing.
 
 No proof sees what a SQL statement does, so the rest is only tested:
 - That a release comes back from the database as it was stored, and that the routes pass the right
