@@ -16,19 +16,30 @@ DATABASE_URL = os.environ["DATABASE_URL"]
 ADMIN = secrets.token_hex(16)
 
 
-def call(token, path, body=None, refused_with=None, within=600):
-    data = None if body is None else json.dumps(body, separators=(",", ":")).encode()
+def encode(body):
+    return json.dumps(body, separators=(",", ":")).encode()
+
+
+def send(token, path, body=None, within=600):
+    """Returns the status and the reply. A large body can be encoded beforehand."""
+    data = body if body is None or isinstance(body, bytes) else encode(body)
     headers = {"authorization": f"Bearer {token}", "content-type": "application/json"}
     began = time.monotonic()
     try:
-        reply = urllib.request.urlopen(urllib.request.Request(URL + path, data, headers), timeout=within).read()
+        response = urllib.request.urlopen(urllib.request.Request(URL + path, data, headers), timeout=within)
+        status, reply = response.status, response.read()
     except urllib.error.HTTPError as e:
-        reply = e.read()
-        assert e.code == refused_with, f"{path}: {e.code} {reply[:300]}"
+        status, reply = e.code, e.read()
     except TimeoutError:
         sys.exit(f"{path} took over {within} s")
     print(f"{time.monotonic() - began:6.2f} s  {len(data or ''):>11,} in {len(reply):>11,} out  {path}")
-    return json.loads(reply)
+    return status, json.loads(reply)
+
+
+def call(token, path, body=None, refused_with=None, within=600):
+    status, reply = send(token, path, body, within)
+    assert status < 300 or status == refused_with, f"{path}: {status} {str(reply)[:300]}"
+    return reply
 
 
 def account(role):
