@@ -20,20 +20,23 @@ def encode(body):
     return json.dumps(body, separators=(",", ":")).encode()
 
 
-def send(token, path, body=None, within=600):
+def send(token, path, body=None, within=600, method=None, key=None):
     """Returns the status and the reply. A large body can be encoded beforehand."""
     data = body if body is None or isinstance(body, bytes) else encode(body)
     headers = {"authorization": f"Bearer {token}", "content-type": "application/json"}
+    if key:
+        headers["idempotency-key"] = key
+    request = urllib.request.Request(URL + path, data, headers, method=method)
     began = time.monotonic()
     try:
-        response = urllib.request.urlopen(urllib.request.Request(URL + path, data, headers), timeout=within)
+        response = urllib.request.urlopen(request, timeout=within)
         status, reply = response.status, response.read()
     except urllib.error.HTTPError as e:
         status, reply = e.code, e.read()
     except TimeoutError:
         sys.exit(f"{path} took over {within} s")
     print(f"{time.monotonic() - began:6.2f} s  {len(data or ''):>11,} in {len(reply):>11,} out  {path}")
-    return status, json.loads(reply)
+    return status, json.loads(reply or "{}")
 
 
 def call(token, path, body=None, refused_with=None, within=600):

@@ -1,0 +1,147 @@
+#!/usr/bin/env python3
+"""Holds each kind of write open in the database, as if it were very large, and sends others meanwhile.
+
+It counts the tries that a write takes, which doesn't depend on its size or the machine's speed.
+"""
+import contextlib
+import itertools
+import subprocess
+import sys
+import time
+from concurrent.futures import ThreadPoolExecutor
+from typing import NamedTuple
+
+from service import ADMIN, DATABASE_URL, account, call, send, serving, sql
+
+RULES = [{"action": "include", "scope": "branch", "code": "T0"}]
+names = (f"name-{number}" for number in itertools.count())
+background = ThreadPoolExecutor(100)
+
+
+class Write(NamedTuple):
+    table: str
+    token: str
+    path: str
+    body: dict = None
+    method: str = "POST"
+
+    def send(self, **options):
+        return send(self.token, self.path, self.body, method=self.method, **options)
+
+    def add(self):
+        return call(self.token, self.path, self.body).get("id")
+
+
+# Each of these returns a write that hasn't been sent. It adds whatever that needs and isn't given.
+
+def add_account():
+    return Write("account", ADMIN, "/accounts", {"name": next(names), "role": "reviewer"})
+
+
+def replace_token():
+    return Write("account", ADMIN, f"/accounts/{add_account().add()}/token", {})
+
+
+def add_vocabulary(name=None):
+    return Write("vocabulary", terminologist, "/vocabularies", {"name": name or next(names)})
+
+
+def load(vocabulary=None, label=None, size=2):
+    terms = [{"code": f"T{number}", "name": "A term"} for number in range(size)]
+    path = f"/vocabularies/{vocabulary or add_vocabulary().add()}/releases"
+    return Write("release", terminologist, path, {"label": label or next(names), "terms": terms})
+
+
+def draft(name=None):
+    return Write("code_list", author, "/lists", {"name": name or next(names), "release_id": earlier, "rules": RULES})
+
+
+def edit(list_id=None, name=None):
+    return Write("code_list", author, f"/lists/{list_id or draft().add()}", {**draft(name).body, "revision": 1}, "PUT")
+
+
+def delete(list_id=None):
+    return Write("code_list", author, f"/lists/{list_id or draft().add()}", method="DELETE")
+
+
+def approve(list_id=None):
+    return Write("list_version", reviewer, f"/lists/{list_id or draft().add()}/approve", {"revision": 1})
+
+
+def approved_list():
+    list_id = draft().add()
+    approve(list_id).add()
+    return list_id
+
+
+def accept(list_id=None):
+    body = {"version": 1, "release_id": later}
+    return Write("list_version", reviewer, f"/lists/{list_id or approved_list()}/accept", body)
+
+
+KINDS = [add_account, replace_token, add_vocabulary, load, draft, edit, delete, approve, accept]
+
+
+@contextlib.contextmanager
+def holding(table, moment="before", when="nextval('rows_written') = 1"):
+    """Until this ends, a transaction waits just before or after it writes such a row of the table."""
+    sql(f"""
+        set search_path = {schema};
+        set client_min_messages = warning;
+        drop function if exists hold cascade;
+        drop sequence if exists rows_written;
+        create sequence rows_written;
+        create function hold() returns trigger language plpgsql as $$ begin
+          if {when} then perform pg_advisory_xact_lock_shared(1); end if;
+          return coalesce(new, old);
+        end $$;
+        create trigger hold {moment} insert or update or delete on {table} for each row execute function hold()
+        """)
+    pipes = {"stdin": subprocess.PIPE, "stdout": subprocess.PIPE, "text": True}
+    with subprocess.Popen(["psql", "-XqAt", "-d", DATABASE_URL], **pipes) as holder:
+        print("select pg_advisory_lock(1);", file=holder.stdin, flush=True)
+        holder.stdout.readline()
+        yield
+
+
+def rows_written():
+    return int(sql(f"select last_value from {schema}.rows_written"))
+
+
+def wait_until_blocked(count):
+    blocked = "select count(*) from pg_stat_activity where datname = current_database() and wait_event_type = 'Lock'"
+    deadline = time.monotonic() + 30
+    while int(sql(blocked)) < count:
+        assert time.monotonic() < deadline, f"{count} writes should be waiting for locks"
+        time.sleep(0.01)
+
+
+def succeeds(answer):
+    assert answer[0] < 300, answer
+
+
+def unrelated_writes():
+    """No write waits for one to other rows, or has to be done again because of it."""
+    for kind, moment, has_keys in itertools.product(KINDS, ["before", "after"], [False, True]):
+        # The load that's held is of the vocabulary that the lists are on.
+        held = load(vocabulary=1) if kind is load else kind()
+        others = [other() for other in KINDS]
+        with holding(held.table, moment):
+            answer = background.submit(held.send, key=has_keys and next(names))
+            wait_until_blocked(1)
+            for other in others:
+                succeeds(other.send(key=has_keys and next(names), within=20))
+            assert not answer.done()
+            before = rows_written()
+
+        succeeds(answer.result())
+        if rows_written() != before:
+            yield f"{kind.__name__} was done again, when held {moment} its write{' with a key' * has_keys}"
+
+
+with serving() as schema:
+    terminologist, author, reviewer = map(account, ["terminologist", "author", "reviewer"])
+    earlier, later = load().add(), load(vocabulary=1).add()
+    complaints = list(unrelated_writes())
+
+sys.exit("\n".join(complaints) or None)
