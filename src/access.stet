@@ -1,11 +1,12 @@
-// Who is calling, and which tables they may write. Everyone who is signed in works for the same
-// vendor, and may read everything but the accounts.
+// Who is calling, which tables they may write, and what they lock first. Everyone who is signed in
+// works for the same vendor, and may read everything but the accounts.
 
 import error
 import json { Json }
 import keys
 import sql { Row }
 import server/auth
+import server/db { Tx }
 import server/http { MaybeStaff, SignedIn, Staff }
 import server/tables
 import server/verbs { NoDatabase }
@@ -136,3 +137,22 @@ Versions is tables.Shared { name = "list_version" }
 pub fn versions() -> sql.Rows<Versions> { Versions.rows().read_only() }
 
 pub fn writable_versions(_: Reviewer) -> sql.Writable<Versions, sql.Everyone> { Versions.rows() }
+
+// ## Locks
+// Each of these waits for whoever has the same lock, on any copy of the server, and keeps it until
+// the commit. Take it before reading what it guards, and take a list's before a name's.
+
+// Guards a vocabulary's releases. Fails if there's no such vocabulary.
+pub fn lock_vocabulary(edit tx: Tx, id: Int) {
+  _ = error.found(tx.one<Int>("select id from {Vocabularies.rows()} where id = {id} for update"))
+}
+
+// Guards a list's draft and its versions. Returns its revision, and fails if there's no such list.
+pub fn lock_list(edit tx: Tx, id: Int) -> Int {
+  error.found(tx.one<Int>("select revision from {Lists.rows()} where id = {id} for update"))
+}
+
+// A name that's free has no row to lock. Advisory locks span schemas, so this one names its own.
+pub fn lock_list_name(edit tx: Tx, name: Str) {
+  tx.execute("select pg_advisory_xact_lock(hashtextextended(current_schema() || {name}, 0))")
+}

@@ -30,6 +30,7 @@ fn check_rules(release_id: Int, definition: [Rule]) {
 }
 
 fn check_name_is_free(edit tx: Tx, name: Str, own_id: Int?) {
+  access.lock_list_name(edit tx, name)
   holder = tx.one<Int>("select id from {access.lists()} where name = {name}")
   if holder is not none and holder != own_id {
     fail error.conflict("a list has that name", code: "name_taken")

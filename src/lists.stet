@@ -24,7 +24,7 @@ pub fn find(id: Int) -> CodeList {
 
 // Fails unless the list exists, and has never been approved. Returns its revision.
 pub fn check_unapproved(edit tx: db.Tx, id: Int) -> Int {
-  revision = error.found(tx.one<Int>("select revision from {access.lists()} where id = {id}"))
+  revision = access.lock_list(edit tx, id)
   if tx.one<Int>("select version from {access.versions()} where list_id = {id} limit 1")
       is not none {
     fail error.conflict("the list has been approved", code: "already_approved")

@@ -27,6 +27,17 @@ claim before versions.save(_, _, new) inside db.change {
     or upgrades.check_is_next(list_id: new.list_id, version: new.version) returned _
 }
 
+// Each write to a list or a release follows a lock, in the same transaction.
+claim before versions.save(_, _, new) inside db.change {
+  access.lock_list(id: new.list_id) returned _
+}
+
+claim before access.writable_lists(_) inside db.change {
+  access.lock_list returned _ or access.lock_list_name returned _
+}
+
+claim before access.writable_releases(_) inside db.change { access.lock_vocabulary returned _ }
+
 claim never uses access.writable_versions except [versions.save]
 
 fn add_routes(edit router: http.Router<Text>) {

@@ -68,7 +68,8 @@ fn check_release(
 }
 
 fn add_release(caller: Terminologist, edit tx: Tx, new: Checked) -> Created<Added> {
-  vocabularies.check_exists(edit tx, new.vocabulary_id)
+  // The id is drawn under this lock, so a vocabulary's releases commit in the order of their ids.
+  access.lock_vocabulary(edit tx, new.vocabulary_id)
   added = tx.execute_one<Added>("""
     insert into {access.writable_releases(caller)} (vocabulary_id, label, term_count)
     values ({new.vocabulary_id}, {new.label}, {new.entries.size})

@@ -140,6 +140,7 @@ fn expand_on_release(
 
 // Another reviewer may have accepted a release while this one was being expanded.
 pub fn check_is_next(edit tx: Tx, list_id: Int, version: Int) {
+  _ = access.lock_list(edit tx, list_id)
   overtaken_by = tx.one<Int>("""
     select version from {access.versions()}
     where list_id = {list_id} and version >= {version} order by version desc limit 1

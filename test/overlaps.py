@@ -11,8 +11,9 @@ import time
 from concurrent.futures import ThreadPoolExecutor
 from typing import NamedTuple
 
-from service import ADMIN, DATABASE_URL, account, call, send, serving, sql
+from service import ADMIN, DATABASE_URL, PORT, account, call, running, send, serving, sql
 
+OTHER_PORT = PORT + 1
 RULES = [{"action": "include", "scope": "branch", "code": "T0"}]
 names = (f"name-{number}" for number in itertools.count())
 background = ThreadPoolExecutor(100)
@@ -139,9 +140,47 @@ def unrelated_writes():
             yield f"{kind.__name__} was done again, when held {moment} its write{' with a key' * has_keys}"
 
 
-with serving() as schema:
+def race(first, second):
+    """Sends `second` to another copy of the server, once `first` has made its checks."""
+    with holding(first.table):
+        answers = [background.submit(first.send)]
+        wait_until_blocked(1)
+        answers.append(background.submit(second.send, port=OTHER_PORT))
+        wait_until_blocked(2)
+    succeeds(answers[0].result())
+    return answers[1].result()
+
+
+def rival_writes():
+    """Of two writes to one thing, the second is answered as if it had come after the first."""
+    def expect(status, code, first, second):
+        answer = race(first, second)
+        assert (answer[0], answer[1].get("code")) == (status, code), (first.path, second.path, answer)
+
+    for first, status, code in [(edit, 409, "stale_revision"), (approve, 409, "already_approved"), (delete, 404, None)]:
+        for second in [edit, approve, delete]:
+            list_id = draft().add()
+            expected = (204, None) if (first, second) == (edit, delete) else (status, code)
+            expect(*expected, first(list_id), second(list_id))
+
+    list_id = approved_list()
+    expect(409, "stale_version", accept(list_id), accept(list_id))
+
+    for first, second in itertools.product([draft, edit], repeat=2):
+        name = next(names)
+        expect(409, "name_taken", first(name=name), second(name=name))
+
+    vocabulary = add_vocabulary().add()
+    expect(409, "label_taken", load(vocabulary, "Same"), load(vocabulary, "Same"))
+    expect(201, None, load(vocabulary, "First"), load(vocabulary, "Second"))
+    listed = call(author, f"/vocabularies/{vocabulary}/releases")["items"]
+    assert [release["label"] for release in listed] == ["Same", "First", "Second"]
+
+
+with serving() as schema, running(schema, OTHER_PORT):
     terminologist, author, reviewer = map(account, ["terminologist", "author", "reviewer"])
     earlier, later = load().add(), load(vocabulary=1).add()
+    rival_writes()
     complaints = list(unrelated_writes())
 
 sys.exit("\n".join(complaints) or None)

@@ -11,7 +11,7 @@ import time
 import urllib.error
 import urllib.request
 
-URL = f"http://127.0.0.1:{os.environ['PORT']}"
+PORT = int(os.environ["PORT"])
 DATABASE_URL = os.environ["DATABASE_URL"]
 ADMIN = secrets.token_hex(16)
 
@@ -20,13 +20,13 @@ def encode(body):
     return json.dumps(body, separators=(",", ":")).encode()
 
 
-def send(token, path, body=None, within=600, method=None, key=None):
+def send(token, path, body=None, within=600, method=None, key=None, port=PORT):
     """Returns the status and the reply. A large body can be encoded beforehand."""
     data = body if body is None or isinstance(body, bytes) else encode(body)
     headers = {"authorization": f"Bearer {token}", "content-type": "application/json"}
     if key:
         headers["idempotency-key"] = key
-    request = urllib.request.Request(URL + path, data, headers, method=method)
+    request = urllib.request.Request(f"http://127.0.0.1:{port}{path}", data, headers, method=method)
     began = time.monotonic()
     try:
         response = urllib.request.urlopen(request, timeout=within)
@@ -54,13 +54,27 @@ def sql(statement):
     return subprocess.check_output(["psql", "-XqAt", "-d", DATABASE_URL, "-c", statement], text=True).strip()
 
 
-def wait_until_up():
+def wait_until_up(port):
     for _ in range(600):
         try:
-            return urllib.request.urlopen(URL + "/healthz", timeout=5)
+            return urllib.request.urlopen(f"http://127.0.0.1:{port}/healthz", timeout=5)
         except OSError:
             time.sleep(0.1)
     sys.exit("the server didn't start")
+
+
+@contextlib.contextmanager
+def running(schema, port):
+    """Runs a copy of the server on the tables in this schema. Yields its process."""
+    address = f"{DATABASE_URL}{'&' if '?' in DATABASE_URL else '?'}schema={schema}"
+    settings = {**os.environ, "ADMIN_TOKEN": ADMIN, "DATABASE_URL": address, "PORT": str(port)}
+    server = subprocess.Popen([os.environ["PROGRAM"]], env=settings)
+    try:
+        wait_until_up(port)
+        yield server
+    finally:
+        server.terminate()
+        server.wait()
 
 
 @contextlib.contextmanager
@@ -68,12 +82,5 @@ def serving():
     """Runs the server on new tables, in a schema of their own. Yields that schema's name."""
     schema = f"run_{secrets.token_hex(4)}"
     sql(f"create schema {schema}")
-    address = f"{DATABASE_URL}{'&' if '?' in DATABASE_URL else '?'}schema={schema}"
-    settings = {**os.environ, "ADMIN_TOKEN": ADMIN, "DATABASE_URL": address}
-    server = subprocess.Popen([os.environ["PROGRAM"]], env=settings)
-    try:
-        wait_until_up()
+    with running(schema, PORT):
         yield schema
-    finally:
-        server.terminate()
-        server.wait()
