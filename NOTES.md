@@ -16,6 +16,8 @@ None.
    however many releases came before, and without anyone tending the database.
 9. Each version gives exactly the terms that were approved, in order of code, with the names that
    they had in that version's release.
+10. A valid release loads, whatever reviewers and other terminologists are doing meanwhile.
+11. The order of a vocabulary's releases never changes once it's been seen.
 
 ## Other rules
 - An exclusion wins even over a rule that includes the term by name.
@@ -27,6 +29,10 @@ None.
 - Vocabularies and lists have unique names, and a vocabulary's releases have unique labels.
 - A release is later than another if it was loaded later, whatever their labels say. A list may skip
   releases, but can't go back or move to another vocabulary. A release can't be deleted.
+- When two loads of one vocabulary overlap, one waits for the other, and either may be the later
+  release. If they have the same label, the one that waited gets `label_taken`.
+- Reviewers and authors aren't refused or kept waiting because of a load. Beside their work on small
+  lists, a load takes at most about twice as long as it does alone.
 - A release is refused whole if it has a repeated code, a parent that isn't a term, or a cycle. It
   may have several roots. A parent that's listed twice counts once.
 - A term is the same in two releases if its code is. Codes are case-sensitive, and have 1 to 100
