@@ -33,6 +33,8 @@ None.
   release. If they have the same label, the one that waited gets `label_taken`.
 - Reviewers and authors aren't refused or kept waiting because of a load. Beside their work on small
   lists, a load takes at most about twice as long as it does alone.
+- A copy of the server stores up to 8 releases of over 10,000 terms at once, and any more wait their
+  turn. A smaller release only waits for loads of its own vocabulary.
 - A release is refused whole if it has a repeated code, a parent that isn't a term, or a cycle. It
   may have several roots. A parent that's listed twice counts once.
 - A term is the same in two releases if its code is. Codes are case-sensitive, and have 1 to 100

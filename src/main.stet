@@ -15,6 +15,7 @@ import ./database
 import ./definitions
 import ./drafts
 import ./lists
+import ./load_queue { LoadQueue, Places }
 import ./releases
 import ./upgrades
 import ./versions
@@ -79,16 +80,18 @@ fn main() {
   // Up to four cores serve requests. They share what's created above, and the database's
   // connections. Each has its own copy of anything that's created inside this call
   // (`stet doc SERVICE.cores`).
-  cores.each(config.core_count(port), _ => {
-    with Db = opened {
-      http.serve(
-        host,
-        port,
-        http_config,
-        request => access.sign_in(request, admin_token),
-        api.errors,
-        add_routes,
-      )
-    }
-  })
+  with LoadQueue = Places() {
+    cores.each(config.core_count(port), _ => {
+      with Db = opened {
+        http.serve(
+          host,
+          port,
+          http_config,
+          request => access.sign_in(request, admin_token),
+          api.errors,
+          add_routes,
+        )
+      }
+    })
+  }
 }

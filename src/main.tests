@@ -234,6 +234,24 @@ test "when two releases are loaded at once, each has just its own terms" {
   })
 }
 
+test "loads of one vocabulary take turns, and one that's refused holds up none of the others" {
+  with_server(() => {
+    team = Team()
+    unstorable = `{"label":"Flawed","terms":[{"code":"a","name":"\u0000"}]}`
+    bodies = [unstorable] + ["One", "Two", "One", "Three"].map(label => release_body(label, "a"))
+    (statuses, listings) = tasks.all(
+      () => tasks.map(bodies, body => {
+        team.terminologist.post("/vocabularies/1/releases", body).status()
+      }),
+      () => List.filled_by(20, _ => team.author.get("/vocabularies/1/releases").json_at("items")),
+    )
+
+    expect statuses.sorted() == [201, 201, 201, 400, 409]
+    last = team.author.get("/vocabularies/1/releases").json_at("items")
+    expect listings.all(listing => last.starts_with(listing.trim_suffix("]")))
+  })
+}
+
 // ## Expanding and condensing
 
 fn rules_body(text: Str) -> Text {

@@ -8,6 +8,7 @@ import server/verbs { Verbs }
 import ./access { Terminologist }
 import ./api { Added, Name, Paging }
 import ./hierarchy { Code, Entry, Flaw, Hierarchy }
+import ./load_queue
 import ./vocabularies
 
 pub fn add_routes(edit router: http.Router<Text>) {
@@ -64,6 +65,7 @@ fn check_release(
 
   entries =
     request.compute(() => hierarchy.parents_first(new.terms) catch flaw { fail refusal(flaw) })
+  load_queue.wait_for_turn(id, is_large: entries.size > batch_size)
   Checked { vocabulary_id: id, label: new.label, entries }
 }
 

@@ -140,6 +140,19 @@ def unrelated_writes():
             yield f"{kind.__name__} was done again, when held {moment} its write{' with a key' * has_keys}"
 
 
+def crowd_of_loads(loads):
+    """More loads than the server has connections don't keep anyone else waiting."""
+    others = [other() for other in KINDS]
+    with holding("release", when="new.label like 'Held%'"):
+        answers = [background.submit(held.send) for held in loads]
+        wait_until_blocked(1)
+        time.sleep(2)  # for the rest to arrive
+        for other in others:
+            succeeds(other.send(within=20))
+    for answer in answers:
+        succeeds(answer.result())
+
+
 def race(first, second):
     """Sends `second` to another copy of the server, once `first` has made its checks."""
     with holding(first.table):
@@ -181,6 +194,8 @@ with serving() as schema, running(schema, OTHER_PORT):
     terminologist, author, reviewer = map(account, ["terminologist", "author", "reviewer"])
     earlier, later = load().add(), load(vocabulary=1).add()
     rival_writes()
+    crowd_of_loads([load(vocabulary=1, label=f"Held {number}") for number in range(30)])
+    crowd_of_loads([load(label="Held", size=10_001) for _ in range(20)])
     complaints = list(unrelated_writes())
 
 sys.exit("\n".join(complaints) or None)
