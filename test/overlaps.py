@@ -5,6 +5,7 @@ It counts the tries that a write takes, which doesn't depend on its size or the 
 """
 import contextlib
 import itertools
+import signal
 import subprocess
 import sys
 import time
@@ -153,6 +154,18 @@ def crowd_of_loads(loads):
         succeeds(answer.result())
 
 
+def held_up_load(server):
+    """A load outlasts some seconds in which the server is too busy with others to get back to it."""
+    held = load()
+    with holding(held.table):
+        answer = background.submit(held.send, port=OTHER_PORT)
+        wait_until_blocked(1)
+        server.send_signal(signal.SIGSTOP)
+    time.sleep(5)
+    server.send_signal(signal.SIGCONT)
+    succeeds(answer.result())
+
+
 def race(first, second):
     """Sends `second` to another copy of the server, once `first` has made its checks."""
     with holding(first.table):
@@ -190,12 +203,13 @@ def rival_writes():
     assert [release["label"] for release in listed] == ["Same", "First", "Second"]
 
 
-with serving() as schema, running(schema, OTHER_PORT):
+with serving() as schema, running(schema, OTHER_PORT) as other_copy:
     terminologist, author, reviewer = map(account, ["terminologist", "author", "reviewer"])
     earlier, later = load().add(), load(vocabulary=1).add()
     rival_writes()
     crowd_of_loads([load(vocabulary=1, label=f"Held {number}") for number in range(30)])
     crowd_of_loads([load(label="Held", size=10_001) for _ in range(20)])
+    held_up_load(other_copy)
     complaints = list(unrelated_writes())
 
 sys.exit("\n".join(complaints) or None)
