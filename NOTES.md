@@ -35,6 +35,8 @@ None.
   lists, a load takes at most about twice as long as it does alone.
 - A copy of the server stores up to 8 releases of over 10,000 terms at once, and any more wait their
   turn. A smaller release only waits for loads of its own vocabulary.
+- If a copy of the server freezes or is cut off in the middle of a write, other writes to that list
+  or vocabulary wait for up to 20 s, until the database gives it up.
 - A release is refused whole if it has a repeated code, a parent that isn't a term, or a cycle. It
   may have several roots. A parent that's listed twice counts once.
 - A term is the same in two releases if its code is. Codes are case-sensitive, and have 1 to 100

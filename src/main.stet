@@ -75,6 +75,10 @@ fn main() {
   // A handler locks what it checks, so that it's still true at the commit. A serializable
   // transaction would need no locks, but is redone when others commit, so a long one may never end.
   var opened = db.open_from_settings(db.all_read_committed())
+
+  // Between a transaction's statements, large requests may keep its core for several seconds. This
+  // is also how long one whose connection is lost keeps its locks, so it shouldn't be much longer.
+  opened.idle_transaction_timeout = 20s
   opened.migrate<database.Migrations>()
 
   // Up to four cores serve requests. They share what's created above, and the database's
