@@ -12,7 +12,8 @@ Build it with `stet build`. It needs Postgres 14 or later, and creates its own t
 
 That serves http://127.0.0.1:8080 on a development database. For a database of your own, set
 `DATABASE_URL` and run the program directly. `HOST` and `PORT` say where it listens, and `HOSTS`
-lists the names that it answers to.
+lists the names that it answers to. It has 16 connections to the database, of which large loads may
+take 8, so keep `SQL_POOL` well above that if you set it.
 
 ## An example
 This uses curl and python3, on a new database.
@@ -107,6 +108,9 @@ These are proved of every route, including any that's added later:
 - Each but `/healthz` needs a signed-in caller. Telling who that is, and their role, is only tested.
 - A version is saved only after a check of that list's draft or its latest version, in the same
   transaction. That it's the right one of those checks, and what each refuses, is only tested.
+- A version is saved only after its list is locked, in the same transaction. A draft or a release is
+  written only after a lock too. That those are the right locks, and that each comes before the
+  checks that it protects, is only tested.
 
 These are checked at run time, and tested:
 - The database commits a release only with as many terms as it says it has. After that it refuses to
@@ -128,11 +132,17 @@ No proof sees what a SQL statement does, so the rest is only tested:
   search by `name` or `parent` may read its whole release. These tests need psql and Postgres 15 or
   later.
 - That each write takes its one role. The test finds the routes itself, so it tries new ones too.
-- Races between loads, authors and reviewers, and crashes while loading or accepting a release.
+- Races between loads, authors and reviewers, also on two copies of the server, and crashes while
+  loading or accepting a release.
+- That no write waits for an unrelated one or is redone because of it, that a crowd of loads keeps
+  nobody else waiting, and that a vocabulary's releases stay in the order that was seen.
 
 `slow/largest.sh` runs releases of a million terms. On four cores, one loads in about 20 s, and the
 other requests take 2 to 9 s, since each reads the releases that it needs. A report that replaces
 all of those terms took 11 s and 2.4 GB.
+
+`slow/busy_day.sh` times large loads beside approvals, acceptances and small loads. They take about
+as long as they do alone.
 
 Reading an approved list takes time by the list's size and not the release's: about 0.1 s for 30,000
 terms, and 3 s for a million. `slow/release_day.sh` reads lists straight after releases are accepted,
