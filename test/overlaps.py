@@ -166,6 +166,27 @@ def held_up_load(server):
     succeeds(answer.result())
 
 
+def from_spare_account(write):
+    """Returns the write with a new account's token, and the write that replaces that token."""
+    role = {ADMIN: "admin", terminologist: "terminologist", author: "author", reviewer: "reviewer"}[write.token]
+    path = f"/accounts/{call(ADMIN, '/accounts', {'name': next(names), 'role': role})['id']}/token"
+    return write._replace(token=call(ADMIN, path, {})["token"]), Write("account", ADMIN, path, {})
+
+
+def shut_out_while_waiting():
+    """A load isn't stored if its token was replaced while it waited for its turn."""
+    vocabulary = add_vocabulary().add()
+    late, shut_out = from_spare_account(load(vocabulary))
+    with holding("release"):
+        answers = [background.submit(load(vocabulary, "First").send)]
+        wait_until_blocked(1)
+        answers.append(background.submit(late.send))
+        time.sleep(1)  # for it to sign in
+        succeeds(shut_out.send())
+    assert [answer.result()[0] for answer in answers] == [201, 401]
+    assert [release["label"] for release in call(author, f"/vocabularies/{vocabulary}/releases")["items"]] == ["First"]
+
+
 def race(first, second):
     """Sends `second` to another copy of the server, once `first` has made its checks."""
     with holding(first.table):
@@ -207,6 +228,7 @@ with serving() as schema, running(schema, OTHER_PORT) as other_copy:
     terminologist, author, reviewer = map(account, ["terminologist", "author", "reviewer"])
     earlier, later = load().add(), load(vocabulary=1).add()
     rival_writes()
+    shut_out_while_waiting()
     crowd_of_loads([load(vocabulary=1, label=f"Held {number}") for number in range(30)])
     crowd_of_loads([load(label="Held", size=10_001) for _ in range(20)])
     held_up_load(other_copy)
