@@ -4,6 +4,7 @@
 It counts the tries that a write takes, which doesn't depend on its size or the machine's speed.
 """
 import contextlib
+import http.client
 import itertools
 import signal
 import subprocess
@@ -12,7 +13,7 @@ import time
 from concurrent.futures import ThreadPoolExecutor
 from typing import NamedTuple
 
-from service import ADMIN, DATABASE_URL, PORT, account, call, running, send, serving, sql
+from service import ADMIN, DATABASE_URL, PORT, account, call, encode, running, send, serving, sql
 
 OTHER_PORT = PORT + 1
 RULES = [{"action": "include", "scope": "branch", "code": "T0"}]
@@ -187,6 +188,25 @@ def shut_out_while_waiting():
     assert [release["label"] for release in call(author, f"/vocabularies/{vocabulary}/releases")["items"]] == ["First"]
 
 
+def shut_out_while_sending():
+    """No kind of write is saved if its token was replaced before the last of its body arrived."""
+    tables = ["account", "vocabulary", "release", "code_list", "list_version"]
+    everything = " union all ".join(f"select {table}::text from {schema}.{table}" for table in tables) + " order by 1"
+    for kind in KINDS:
+        write, shut_out = from_spare_account(kind())
+        body = encode(write.body or {})
+        connection = http.client.HTTPConnection("127.0.0.1", PORT, timeout=60)
+        connection.request(write.method, write.path, body[:-1], {
+            "authorization": f"Bearer {write.token}", "content-type": "application/json", "content-length": len(body)})
+        time.sleep(0.3)  # for it to sign in
+        succeeds(shut_out.send())
+        before = sql(everything)
+        connection.send(body[-1:])
+        status = connection.getresponse().status
+        if status != 401 or sql(everything) != before:
+            yield f"{kind.__name__} got {status}, though its token had been replaced"
+
+
 def race(first, second):
     """Sends `second` to another copy of the server, once `first` has made its checks."""
     with holding(first.table):
@@ -228,6 +248,7 @@ with serving() as schema, running(schema, OTHER_PORT) as other_copy:
     terminologist, author, reviewer = map(account, ["terminologist", "author", "reviewer"])
     earlier, later = load().add(), load(vocabulary=1).add()
     rival_writes()
+    assert not (saved := list(shut_out_while_sending())), saved
     shut_out_while_waiting()
     crowd_of_loads([load(vocabulary=1, label=f"Held {number}") for number in range(30)])
     crowd_of_loads([load(label="Held", size=10_001) for _ in range(20)])
