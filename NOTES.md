@@ -24,7 +24,8 @@ None.
 - An approved list's rules are never edited in place. If a release's differences are unwanted, the
   list stays on its release, and an author drafts a new list.
 - An account keeps its one role, so a list's author can't review it. An admin only manages accounts.
-  To shut someone out, replace their token.
+  To shut someone out, replace their token. That also refuses any write of theirs that's still being
+  sent or is waiting its turn, but one whose transaction has begun may finish.
 - Everyone who is signed in may read every vocabulary and list. Any author may edit any draft.
 - Vocabularies and lists have unique names, and a vocabulary's releases have unique labels.
 - A release is later than another if it was loaded later, whatever their labels say. A list may skip

@@ -132,6 +132,7 @@ No proof sees what a SQL statement does, so the rest is only tested:
   search by `name` or `parent` may read its whole release. These tests need psql and Postgres 15 or
   later.
 - That each write takes its one role. The test finds the routes itself, so it tries new ones too.
+- That a write is refused if its token is replaced while it's being sent or waiting its turn.
 - Races between loads, authors and reviewers, also on two copies of the server, and crashes while
   loading or accepting a release.
 - That no write waits for an unrelated one or is redone because of it, that a crowd of loads keeps

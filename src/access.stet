@@ -9,7 +9,7 @@ import server/auth
 import server/db { Tx }
 import server/http { MaybeStaff, SignedIn, Staff }
 import server/tables
-import server/verbs { NoDatabase }
+import server/verbs
 
 // ## Callers
 
@@ -20,28 +20,44 @@ pub Role is Json
 pub Role is Row
 
 // The first migration adds this account, which is an admin.
-const admin_id: Str = "1"
+const admin_id = 1
+
+// The admin's token is a setting, and has no hash here. Every other is stored, as its hash.
+pub type Credential { account_id: Int, token_hash: [u8; 32]? }
 
 data TokenOwner is Row { id: Int, role: Role }
 
-// The admin's token is a setting. Every other is stored, as its hash.
-pub fn sign_in(request: http.SignInRequest, admin_token: keys.Key) -> auth.SignIn<Text> {
+pub fn sign_in(request: http.SignInRequest, admin_token: keys.Key) -> auth.SignIn<Credential> {
   proof = auth.verify_key("ADMIN_TOKEN", request.bearer(), admin_token) catch e {
     return auth.key_unavailable(e)
   }
 
   if proof is not none {
-    return auth.by_proof_lookup(proof, _ => :found(copy admin_id, Int(Role.admin)))
+    return auth.by_proof_lookup_with_id(
+      proof,
+      _ => :found(Credential { account_id: admin_id, token_hash: none }, Int(Role.admin)),
+      credential => "{credential.account_id}",
+    )
   }
 
-  auth.by_hash(request.bearer(), hash => {
-    owner = Accounts.whole().find_by_token<TokenOwner>("token_hash", hash) else return :unknown
-    :found("{owner.id}", Int(owner.role))
-  })
+  auth.by_hash_with_id(request.bearer(), find_owner, credential => "{credential.account_id}")
 }
 
-fn check_role(caller: SignedIn<Text>, needed: Role) {
+fn find_owner(take hash: [u8; 32]) -> auth.LookupResult<Credential> {
+  owner = Accounts.whole().find_by_token<TokenOwner>("token_hash", hash) else return :unknown
+  :found(Credential { account_id: owner.id, token_hash: hash }, Int(owner.role))
+}
+
+// This runs in a write's transaction, which may begin minutes after its caller signed in. It takes
+// no lock, since a caller who kept writing could then keep their token from being replaced.
+fn check_writer(edit tx: Tx, caller: SignedIn<Credential>, needed: Role) {
   if caller.role != Int(needed) { fail error.forbidden("that takes the role {needed}") }
+
+  hash = caller.id.token_hash else return
+  own_account = Accounts.readable(caller.owner())
+  if tx.one<Int>("select id from {own_account} where token_hash = {hash}") is none {
+    fail error.new(401, "that token has been replaced")
+  }
 }
 
 fn refused_roles(needed: Role) -> List<Str> {
@@ -50,38 +66,45 @@ fn refused_roles(needed: Role) -> List<Str> {
 
 pub check Terminologist {}
 
-pub Terminologist is verbs.Caller<Text> {
+pub Terminologist is verbs.Caller<Credential> {
   checks = refused_roles(:terminologist)
 
-  fn admit(take by: SignedIn<Text>, _given: (), edit _tx: NoDatabase) -> Terminologist {
-    check_role(by, :terminologist)
+  fn admit(take by: SignedIn<Credential>, _given: (), edit tx: Tx) -> Terminologist {
+    check_writer(edit tx, by, :terminologist)
     Terminologist {}
   }
 }
 
-fn account_id(caller: SignedIn<Text>) -> Int {
-  caller.id.to_int() else panic("sign_in gives an account's id")
-}
-
 pub check Author { pub readonly id: Int }
 
-pub Author is verbs.Caller<Text> {
+pub Author is verbs.Caller<Credential> {
   checks = refused_roles(:author)
 
-  fn admit(take by: SignedIn<Text>, _given: (), edit _tx: NoDatabase) -> Author {
-    check_role(by, :author)
-    Author { id: account_id(by) }
+  fn admit(take by: SignedIn<Credential>, _given: (), edit tx: Tx) -> Author {
+    check_writer(edit tx, by, :author)
+    Author { id: by.id.account_id }
   }
 }
 
 pub check Reviewer { pub readonly id: Int }
 
-pub Reviewer is verbs.Caller<Text> {
+pub Reviewer is verbs.Caller<Credential> {
   checks = refused_roles(:reviewer)
 
-  fn admit(take by: SignedIn<Text>, _given: (), edit _tx: NoDatabase) -> Reviewer {
-    check_role(by, :reviewer)
-    Reviewer { id: account_id(by) }
+  fn admit(take by: SignedIn<Credential>, _given: (), edit tx: Tx) -> Reviewer {
+    check_writer(edit tx, by, :reviewer)
+    Reviewer { id: by.id.account_id }
+  }
+}
+
+pub check Admin { staff: Staff<Credential> }
+
+pub Admin is verbs.Caller<Credential> {
+  checks = refused_roles(:admin)
+
+  fn admit(take by: Staff<Credential>, _given: (), edit tx: Tx) -> Admin {
+    check_writer(edit tx, http.caller_of_staff(by), :admin)
+    Admin { staff: by }
   }
 }
 
@@ -95,8 +118,8 @@ Accounts is tables.OfMember {
   member_column = "id"
 }
 
-pub fn accounts_for_staff(staff: Staff<Text>) -> sql.Writable<Accounts, sql.Everyone> {
-  Accounts.whole().for_staff(staff)
+pub fn writable_accounts(admin: Admin) -> sql.Writable<Accounts, sql.Everyone> {
+  Accounts.whole().for_staff(admin.staff)
 }
 
 pub type Vocabularies {}

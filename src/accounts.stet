@@ -2,13 +2,13 @@
 import json { Json }
 import server/auth
 import server/db { Tx }
-import server/http { Created, Staff }
+import server/http { Created }
 import server/row
 import server/verbs { Verbs }
-import ./access { Role }
+import ./access { Admin, Credential, Role }
 import ./api { Added, Name }
 
-pub fn add_routes(edit router: http.Router<Text>) {
+pub fn add_routes(edit router: http.Router<Credential>) {
   router.change("POST /accounts", add_account)
 
   // A token is never stored, so a retry can't be sent the same one. It gets a new one.
@@ -17,18 +17,18 @@ pub fn add_routes(edit router: http.Router<Text>) {
 
 data NewAccount is Json { name: Name, role: Role }
 
-fn add_account(staff: Staff<Text>, edit tx: Tx, new: NewAccount) -> Created<Added> {
+fn add_account(admin: Admin, edit tx: Tx, new: NewAccount) -> Created<Added> {
   Created(row.required(tx.execute_one<Added>("""
-    insert into {access.accounts_for_staff(staff)} (name, role) values ({new.name}, {new.role})
+    insert into {access.writable_accounts(admin)} (name, role) values ({new.name}, {new.role})
     returning *
     """)))
 }
 
 // The account's last token stops working. `must_change` fails with 404 if no row matches.
-fn replace_token(staff: Staff<Text>, edit tx: Tx, id: Int) -> http.Response {
+fn replace_token(admin: Admin, edit tx: Tx, id: Int) -> http.Response {
   token = auth.new_token()
   tx.must_change(
-    "update {access.accounts_for_staff(staff)} set token_hash = {token.hash} where id = {id}"
+    "update {access.writable_accounts(admin)} set token_hash = {token.hash} where id = {id}"
   )
   http.json_with_token(201, "token", token)
 }

@@ -3,13 +3,14 @@ import error
 import json { Json }
 import server/http { Request, SignedIn }
 import server/verbs { Verbs }
+import ./access { Credential }
 import ./api
 import ./condense
 import ./hierarchy { Code, Hierarchy }
 import ./releases
 import ./rules { Member, Rule }
 
-pub fn add_routes(edit router: http.Router<Text>) {
+pub fn add_routes(edit router: http.Router<Credential>) {
   router.with(api.heavy, group => {
     group.read("POST /releases/:id/expand", expand)
     group.read("POST /releases/:id/condense", condense_codes)
@@ -22,13 +23,13 @@ pub Definition is Json { is_saved = true }
 data Expansion is Json { terms: List<Member> }
 data Picks is Json { codes: List<Code> }
 
-fn expand(_: SignedIn<Text>, request: Request, id: Int, definition: Definition) -> Expansion {
+fn expand(_: SignedIn<Credential>, request: Request, id: Int, definition: Definition) -> Expansion {
   release = releases.find(id).read_hierarchy()
   check_codes(release, definition.rules)
   Expansion { terms: request.compute(() => rules.members(release, definition.rules)) }
 }
 
-fn condense_codes(_: SignedIn<Text>, request: Request, id: Int, picks: Picks) -> Definition {
+fn condense_codes(_: SignedIn<Credential>, request: Request, id: Int, picks: Picks) -> Definition {
   release = releases.find(id).read_hierarchy()
   condensed = request.compute(() => condense.of_codes(release, picks.codes))
   Definition { rules: condensed else fail unknown_codes(release.unknown(picks.codes)) }

@@ -6,7 +6,7 @@ import server/db { Page, Tx }
 import server/http { CallKey, Created, Request, SignedIn }
 import server/row
 import server/verbs { Verbs }
-import ./access { Author }
+import ./access { Author, Credential }
 import ./api { Added, Name, Paging }
 import ./definitions { Definition }
 import ./lists
@@ -14,7 +14,7 @@ import ./releases
 import ./rules { Member, Rule }
 
 // A release is read before a change begins, so that the transaction stays short.
-pub fn add_routes(edit router: http.Router<Text>) {
+pub fn add_routes(edit router: http.Router<Credential>) {
   router.read("GET /lists", list_lists)
   router.with(api.heavy, group => {
     group.change_after("POST /lists", check_new, add_list)
@@ -83,7 +83,7 @@ fn delete_list(author: Author, edit tx: Tx, id: Int) {
 // `version` is the latest that was approved, and is none for a draft.
 data Summary is Json, Row { id: Int, name: Text, version: Int? }
 
-fn list_lists(_: SignedIn<Text>, paging: Paging) -> Page<Summary> {
+fn list_lists(_: SignedIn<Credential>, paging: Paging) -> Page<Summary> {
   rows: sql.Rows<Summary> = """
     select id, name,
       (select max(version) from {access.versions()} where list_id = code_list.id) as version
@@ -101,7 +101,7 @@ data Draft is Json {
   terms: List<Member>,
 }
 
-fn show_draft(_: SignedIn<Text>, request: Request, id: Int) -> Draft {
+fn show_draft(_: SignedIn<Credential>, request: Request, id: Int) -> Draft {
   list = lists.find(id)
   release = releases.find(list.drafted_on).read_hierarchy()
   Draft {

@@ -11,7 +11,8 @@ const max_large_loads = 8
 
 type Line = vocabulary(Int) | large
 
-// A request keeps its place until it ends, however it ends.
+// A request keeps its place until it ends, however it ends. Stet warns that all accounts share the
+// queue, which is safe because a place holds none of their data.
 data Place { line: Line, request: UnitId }
 
 pub port type Places { oldest_first: List<Place> = [] }

@@ -8,7 +8,7 @@ import system
 import server/config
 import server/db { Db, Tx }
 import server/http
-import ./access { Role }
+import ./access { Credential, Role }
 import ./accounts
 import ./api
 import ./database
@@ -41,7 +41,7 @@ claim before access.writable_releases(_) inside db.change { access.lock_vocabula
 
 claim never uses access.writable_versions except [versions.save]
 
-fn add_routes(edit router: http.Router<Text>) {
+fn add_routes(edit router: http.Router<Credential>) {
   // A stranger can do nothing but ask whether the server is up.
   claim before http.Router.adds(_, route, _) {
     route.entry is :credential | :staff or route.text == "GET /healthz"

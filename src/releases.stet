@@ -5,13 +5,13 @@ import sql { Row }
 import server/db { Page, Tx }
 import server/http { CallKey, Created, Request, SignedIn }
 import server/verbs { Verbs }
-import ./access { Terminologist }
+import ./access { Credential, Terminologist }
 import ./api { Added, Name, Paging }
 import ./hierarchy { Code, Entry, Flaw, Hierarchy }
 import ./load_queue
 import ./vocabularies
 
-pub fn add_routes(edit router: http.Router<Text>) {
+pub fn add_routes(edit router: http.Router<Credential>) {
   loading = http.Options { max_body: 128 << 20, memory: 2 << 30, cpu: 30s, time_limit: 10m }
   router.with(loading, group => {
     group.change_after("POST /vocabularies/:id/releases", check_release, add_release)
@@ -150,17 +150,17 @@ pub fn use_code_index(edit tx: Tx) {
 
 // ## Browsing
 
-fn list_releases(_: SignedIn<Text>, edit tx: Tx, id: Int, paging: Paging) -> Page<Release> {
+fn list_releases(_: SignedIn<Credential>, edit tx: Tx, id: Int, paging: Paging) -> Page<Release> {
   vocabularies.check_exists(edit tx, id)
   tx.page<Release>(access.releases().where("vocabulary_id = {id}"), "id", paging.page())
 }
 
-fn show_release(_: SignedIn<Text>, id: Int) -> Release { find(id) }
+fn show_release(_: SignedIn<Credential>, id: Int) -> Release { find(id) }
 
 data TermFilter is http.Query { code: Code? = none, parent: Code? = none, name: Name? = none }
 
 fn list_terms(
-  _: SignedIn<Text>,
+  _: SignedIn<Credential>,
   edit tx: Tx,
   id: Int,
   filter: TermFilter,

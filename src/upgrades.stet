@@ -8,7 +8,7 @@ import sql { Row }
 import server/db { Page, Tx }
 import server/http { CallKey, Created, Request, SignedIn }
 import server/verbs { Verbs }
-import ./access { Reviewer }
+import ./access { Credential, Reviewer }
 import ./api { Paging }
 import ./differences { Move }
 import ./hierarchy { Hierarchy }
@@ -17,7 +17,7 @@ import ./releases { Release }
 import ./rules { Rule }
 import ./versions { NewVersion, Saved, Version }
 
-pub fn add_routes(edit router: http.Router<Text>) {
+pub fn add_routes(edit router: http.Router<Credential>) {
   router.with(api.heavy, group => {
     group.read("GET /releases/:id/impact", show_impact)
     group.read("GET /lists/:id/differences/:release_id", show_differences)
@@ -51,7 +51,7 @@ fn idle_rules(release: Hierarchy, definition: [Rule]) -> List<Rule> {
   definition.filter(rule => release.find(rule.code) is none)
 }
 
-fn show_differences(_: SignedIn<Text>, request: Request, id: Int, release_id: Int) -> Report {
+fn show_differences(_: SignedIn<Credential>, request: Request, id: Int, release_id: Int) -> Report {
   (version, release) = (versions.in_force(id), releases.find(release_id))
   earlier = release_before(version, release).read_hierarchy()
   later = release.read_hierarchy()
@@ -81,7 +81,7 @@ data Impact is Json {
 }
 
 // Has each approved list that's on an earlier release of the vocabulary, even if no term moves.
-fn show_impact(_: SignedIn<Text>, request: Request, id: Int, paging: Paging) -> Page<Impact> {
+fn show_impact(_: SignedIn<Credential>, request: Request, id: Int, paging: Paging) -> Page<Impact> {
   release = releases.find(id)
   rows: sql.Rows<Waiting> = """
     select list_id, max(version) as version from {access.versions()}

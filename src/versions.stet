@@ -7,14 +7,14 @@ import sql { Row }
 import server/db { Page, Tx }
 import server/http { CallKey, Created, Request, SignedIn }
 import server/verbs { Verbs }
-import ./access { Reviewer }
+import ./access { Credential, Reviewer }
 import ./api { Paging }
 import ./hierarchy { Hierarchy }
 import ./lists
 import ./releases
 import ./rules { Member, Rule }
 
-pub fn add_routes(edit router: http.Router<Text>) {
+pub fn add_routes(edit router: http.Router<Credential>) {
   router.query("GET /lists/:id/versions", list_versions)
   router.with(api.heavy, group => {
     group.change_after("POST /lists/:id/approve", expand_draft, approve)
@@ -93,7 +93,7 @@ pub fn in_force(list_id: Int) -> Version {
   fail error.conflict("the list hasn't been approved", code: "not_approved")
 }
 
-fn list_versions(_: SignedIn<Text>, edit tx: Tx, id: Int, paging: Paging) -> Page<Version> {
+fn list_versions(_: SignedIn<Credential>, edit tx: Tx, id: Int, paging: Paging) -> Page<Version> {
   _ = error.found(tx.one<Int>("select id from {access.lists()} where id = {id}"))
   tx.page<Version>(access.versions().where("list_id = {id}"), "version", paging.page())
 }
@@ -105,9 +105,9 @@ data ApprovedList is Json {
   terms: List<Member>,
 }
 
-fn show_approved(_: SignedIn<Text>, id: Int) -> ApprovedList { with_terms(in_force(id)) }
+fn show_approved(_: SignedIn<Credential>, id: Int) -> ApprovedList { with_terms(in_force(id)) }
 
-fn show_version(_: SignedIn<Text>, id: Int, version: Int) -> ApprovedList {
+fn show_version(_: SignedIn<Credential>, id: Int, version: Int) -> ApprovedList {
   with_terms(error.found(db.one<Version>("""
     select * from {access.versions()} where list_id = {id} and version = {version}
     """)))

@@ -5,10 +5,10 @@ import sql { Row }
 import server/db { Page, Tx }
 import server/http { Created, SignedIn }
 import server/verbs { Verbs }
-import ./access { Terminologist }
+import ./access { Credential, Terminologist }
 import ./api { Added, Name, Paging }
 
-pub fn add_routes(edit router: http.Router<Text>) {
+pub fn add_routes(edit router: http.Router<Credential>) {
   router.change("POST /vocabularies", add_vocabulary)
   router.read("GET /vocabularies", list_vocabularies)
 }
@@ -25,7 +25,7 @@ fn add_vocabulary(caller: Terminologist, edit tx: Tx, new: NewVocabulary) -> Cre
 
 data Vocabulary is Json, Row { id: Int, name: Text }
 
-fn list_vocabularies(_: SignedIn<Text>, paging: Paging) -> Page<Vocabulary> {
+fn list_vocabularies(_: SignedIn<Credential>, paging: Paging) -> Page<Vocabulary> {
   db.page<Vocabulary>(access.vocabularies(), "id", paging.page())
 }
 
