@@ -252,6 +252,7 @@ with serving() as schema, running(schema, OTHER_PORT) as other_copy:
     shut_out_while_waiting()
     crowd_of_loads([load(vocabulary=1, label=f"Held {number}") for number in range(30)])
     crowd_of_loads([load(label="Held", size=10_001) for _ in range(20)])
+    crowd_of_loads([load(label="Held", size=10_000) for _ in range(20)])
     held_up_load(other_copy)
     complaints = list(unrelated_writes())
 
