@@ -142,9 +142,9 @@ def unrelated_writes():
             yield f"{kind.__name__} was done again, when held {moment} its write{' with a key' * has_keys}"
 
 
-def crowd_of_loads(loads):
+def crowd_of_loads(loads, kinds=KINDS):
     """More loads than the server has connections don't keep anyone else waiting."""
-    others = [other() for other in KINDS]
+    others = [other() for other in kinds]
     with holding("release", when="new.label like 'Held%'"):
         answers = [background.submit(held.send) for held in loads]
         wait_until_blocked(1)
@@ -153,6 +153,12 @@ def crowd_of_loads(loads):
             succeeds(other.send(within=20))
     for answer in answers:
         succeeds(answer.result())
+
+
+def crowds_of_every_size():
+    """Loads of all sizes together leave a connection for every other kind of write."""
+    loads = [load(label="Held", size=size) for size in [2, 1_000, 10_000, 20_000] for _ in range(16)]
+    crowd_of_loads(loads, [kind for kind in KINDS if kind is not load])
 
 
 def held_up_load(server):
@@ -255,5 +261,11 @@ with serving() as schema, running(schema, OTHER_PORT) as other_copy:
     crowd_of_loads([load(label="Held", size=10_000) for _ in range(20)])
     held_up_load(other_copy)
     complaints = list(unrelated_writes())
+
+for connections in [5, 8, 16]:
+    with serving(SQL_POOL=str(connections)) as schema:
+        terminologist, author, reviewer = map(account, ["terminologist", "author", "reviewer"])
+        earlier, later = load().add(), load(vocabulary=1).add()
+        crowds_of_every_size()
 
 sys.exit("\n".join(complaints) or None)

@@ -64,10 +64,10 @@ def wait_until_up(port):
 
 
 @contextlib.contextmanager
-def running(schema, port):
+def running(schema, port, **more_settings):
     """Runs a copy of the server on the tables in this schema. Yields its process."""
     address = f"{DATABASE_URL}{'&' if '?' in DATABASE_URL else '?'}schema={schema}"
-    settings = {**os.environ, "ADMIN_TOKEN": ADMIN, "DATABASE_URL": address, "PORT": str(port)}
+    settings = {**os.environ, "ADMIN_TOKEN": ADMIN, "DATABASE_URL": address, "PORT": str(port), **more_settings}
     server = subprocess.Popen([os.environ["PROGRAM"]], env=settings)
     try:
         wait_until_up(port)
@@ -78,9 +78,9 @@ def running(schema, port):
 
 
 @contextlib.contextmanager
-def serving():
+def serving(**more_settings):
     """Runs the server on new tables, in a schema of their own. Yields that schema's name."""
     schema = f"run_{secrets.token_hex(4)}"
     sql(f"create schema {schema}")
-    with running(schema, PORT):
+    with running(schema, PORT, **more_settings):
         yield schema
