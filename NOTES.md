@@ -34,8 +34,9 @@ None.
   release. If they have the same label, the one that waited gets `label_taken`.
 - Reviewers and authors aren't refused or kept waiting because of a load. Beside their work on small
   lists, a load takes at most about twice as long as it does alone.
-- A copy of the server stores up to 8 releases of over 10,000 terms at once, and any more wait their
-  turn. A smaller release only waits for loads of its own vocabulary.
+- With its usual 16 connections, a copy of the server stores up to 7 releases of over 64 KiB at
+  once, and 3 smaller ones. Any more wait their turn. A small load only waits for a large one if
+  they're of the same vocabulary.
 - If a copy of the server freezes or is cut off in the middle of a write, other writes to that list
   or vocabulary wait for up to 20 s, until the database gives it up.
 - A release is refused whole if it has a repeated code, a parent that isn't a term, or a cycle. It

@@ -12,8 +12,8 @@ Build it with `stet build`. It needs Postgres 14 or later, and creates its own t
 
 That serves http://127.0.0.1:8080 on a development database. For a database of your own, set
 `DATABASE_URL` and run the program directly. `HOST` and `PORT` say where it listens, and `HOSTS`
-lists the names that it answers to. It has 16 connections to the database, of which large loads may
-take 8, so keep `SQL_POOL` well above that if you set it.
+lists the names that it answers to. `SQL_POOL` is how many connections it has to the database, which
+is 16 by default. Loads always leave some for other writes, if there are at least 5.
 
 ## An example
 This uses curl and python3, on a new database.

@@ -6,19 +6,29 @@
 import error
 import tasks { UnitId }
 
-// This is half of the connections that the server has by default.
-const max_large_loads = 8
+// A load of this size is stored in a moment, whatever its terms are like.
+const max_small_bytes = 64 << 10
 
-type Line = vocabulary(Int) | large
+type Line = vocabulary(Int) | large_loads | small_loads
 
 // A request keeps its place until it ends, however it ends. Stet warns that all accounts share the
 // queue, which is safe because a place holds none of their data.
 data Place { line: Line, request: UnitId }
 
-pub port type Places { oldest_first: List<Place> = [] }
+pub port type Places { connections: Int, oldest_first: List<Place> = [] }
 pub locked port LoadQueue = Places
 
-pub fn Places.new() -> Places { Places {} }
+pub fn Places.new(connections: Int) -> Places { Places { connections } }
+
+// How many requests in a line may go at once. The library keeps two connections from transactions,
+// and loads leave a quarter of the rest.
+internal fn Places.room(self, line: Line) -> Int {
+  match line {
+    :vocabulary(_) => 1
+    :large_loads => max((@connections - 2) / 2, 1)
+    :small_loads => max((@connections - 2) / 4, 1)
+  }
+}
 
 // Puts the caller in the line unless it's there already, and returns the requests ahead of it.
 internal fn Places.join(edit self, line: Line) -> List<UnitId> uses tasks {
@@ -35,10 +45,10 @@ internal fn Places.join(edit self, line: Line) -> List<UnitId> uses tasks {
   ahead
 }
 
-fn wait_in(line: Line, at_once: Int) {
+fn wait_in(line: Line) {
   loop {
     ahead = LoadQueue.join(line)
-    if ahead.size < at_once { return }
+    if ahead.size < LoadQueue.room(line) { return }
 
     // Any of those ahead may end first, so this also looks again from time to time.
     if ahead[0].end_notify().wait(100ms) is :canceled | :malformed {
@@ -48,7 +58,7 @@ fn wait_in(line: Line, at_once: Int) {
 }
 
 // The turn lasts until the caller's request ends.
-pub fn wait_for_turn(vocabulary_id: Int, is_large: Bool) {
-  wait_in(:vocabulary(vocabulary_id), at_once: 1)
-  if is_large { wait_in(:large, at_once: max_large_loads) }
+pub fn wait_for_turn(vocabulary_id: Int, body_bytes: Int) {
+  wait_in(:vocabulary(vocabulary_id))
+  wait_in(if body_bytes > max_small_bytes { :large_loads } else { :small_loads })
 }

@@ -62,6 +62,7 @@ fn main() {
   system.private_file_modes()  // so that this machine's other users can't read what it saves
   host = settings.host("HOST") else "127.0.0.1"
   port = settings.port("PORT") else 8080
+  connections = settings.int("SQL_POOL", 1, 1024) else 16
   admin_token = Keys.get("ADMIN_TOKEN") else fail config.invalid("ADMIN_TOKEN", "it isn't set")
   if not keys.has_min_size(admin_token, 16) {
     fail config.invalid("ADMIN_TOKEN", "it's under 16 bytes, so it could be guessed")
@@ -75,6 +76,7 @@ fn main() {
   // A handler locks what it checks, so that it's still true at the commit. A serializable
   // transaction would need no locks, but is redone when others commit, so a long one may never end.
   var opened = db.open_from_settings(db.all_read_committed())
+  opened.set_max_connections(connections)
 
   // Between a transaction's statements, large requests may keep its core for several seconds. This
   // is also how long one whose connection is lost keeps its locks, so it shouldn't be much longer.
@@ -84,7 +86,7 @@ fn main() {
   // Up to four cores serve requests. They share what's created above, and the database's
   // connections. Each has its own copy of anything that's created inside this call
   // (`stet doc SERVICE.cores`).
-  with LoadQueue = Places() {
+  with LoadQueue = Places(connections) {
     cores.each(config.core_count(port), _ => {
       with Db = opened {
         http.serve(

@@ -57,6 +57,7 @@ fn check_release(
   take _key: CallKey,
   request: Request,
   id: Int,
+  body: http.Body,
   new: NewRelease,
 ) -> Checked {
   if new.terms.sum(entry => entry.parents.size) > max_links {
@@ -65,7 +66,7 @@ fn check_release(
 
   entries =
     request.compute(() => hierarchy.parents_first(new.terms) catch flaw { fail refusal(flaw) })
-  load_queue.wait_for_turn(id, is_large: entries.size > batch_size)
+  load_queue.wait_for_turn(id, body.bytes.size)
   Checked { vocabulary_id: id, label: new.label, entries }
 }
 
