@@ -37,6 +37,11 @@ None.
 - With its usual 16 connections, a copy of the server stores up to 7 releases of over 64 KiB at
   once, and 3 smaller ones. Any more wait their turn. A small load only waits for a large one if
   they're of the same vocabulary.
+- Large loads also take turns by memory, and so does other work on a release of over 10,000 terms,
+  in order of arrival. Neither kind waits for the other, and reading an approved list waits for
+  neither. A load is refused for its flaws only once its turn comes.
+- A request is given up after 5 minutes, or a load after 10, counting the wait for its turn. Bodies
+  may take a quarter of the server's memory together. One that finds no room for 30 s gets 503.
 - If a copy of the server freezes or is cut off in the middle of a write, other writes to that list
   or vocabulary wait for up to 20 s, until the database gives it up.
 - A release is refused whole if it has a repeated code, a parent that isn't a term, or a cycle. It

@@ -15,6 +15,9 @@ That serves http://127.0.0.1:8080 on a development database. For a database of y
 lists the names that it answers to. `SQL_POOL` is how many connections it has to the database, which
 is 16 by default. Loads always leave some for other writes, if there are at least 5.
 
+Large requests take turns, so that they fit in the machine's memory, or in `STET_MEMORY` if that's
+set. With 4 GB and releases of a million terms, that's one load at a time, and one report.
+
 ## An example
 This uses curl and python3, on a new database.
 
@@ -137,6 +140,8 @@ No proof sees what a SQL statement does, so the rest is only tested:
   loading or accepting a release.
 - That no write waits for an unrelated one or is redone because of it, that a crowd of loads keeps
   nobody else waiting, and that a vocabulary's releases stay in the order that was seen.
+- That a crowd of large requests all succeed, on a server whose memory holds only a few of them.
+  Turns go by an estimate of that memory, which is too low for very long names or definitions.
 
 `slow/largest.sh` runs releases of a million terms. On four cores, one loads in about 20 s, and the
 other requests take 2 to 9 s, since each reads the releases that it needs. A report that replaces

@@ -3,6 +3,7 @@
 
 import cores
 import keys
+import runtime
 import settings
 import system
 import server/config
@@ -15,8 +16,8 @@ import ./database
 import ./definitions
 import ./drafts
 import ./lists
-import ./load_queue { LoadQueue, Places }
 import ./releases
+import ./turns { Places, Turns }
 import ./upgrades
 import ./versions
 import ./vocabularies
@@ -86,7 +87,7 @@ fn main() {
   // Up to four cores serve requests. They share what's created above, and the database's
   // connections. Each has its own copy of anything that's created inside this call
   // (`stet doc SERVICE.cores`).
-  with LoadQueue = Places(connections) {
+  with Turns = Places(connections, memory: runtime.read(:memory_limit) else system.no_limit) {
     cores.each(config.core_count(port), _ => {
       with Db = opened {
         http.serve(

@@ -8,7 +8,7 @@ import server/verbs { Verbs }
 import ./access { Credential, Terminologist }
 import ./api { Added, Name, Paging }
 import ./hierarchy { Code, Entry, Flaw, Hierarchy }
-import ./load_queue
+import ./turns
 import ./vocabularies
 
 pub fn add_routes(edit router: http.Router<Credential>) {
@@ -58,15 +58,16 @@ fn check_release(
   request: Request,
   id: Int,
   body: http.Body,
-  new: NewRelease,
+  unread: http.Later<NewRelease>,
 ) -> Checked {
+  turns.wait_to_load(id, body.bytes.size)
+  new = unread.read()
   if new.terms.sum(entry => entry.parents.size) > max_links {
     fail error.new(422, "a release can't have more than {max_links} links", code: "too_many_links")
   }
 
   entries =
     request.compute(() => hierarchy.parents_first(new.terms) catch flaw { fail refusal(flaw) })
-  load_queue.wait_for_turn(id, body.bytes.size)
   Checked { vocabulary_id: id, label: new.label, entries }
 }
 
@@ -123,6 +124,7 @@ pub fn named_in_body(id: Int) -> Release {
 }
 
 pub fn Release.read_hierarchy(self) -> Hierarchy {
+  turns.wait_to_calculate(@term_count)
   var terms = Hierarchy.empty()
   for start in 0..@term_count by batch_size {
     end = min(start + batch_size, @term_count)

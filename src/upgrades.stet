@@ -15,6 +15,7 @@ import ./hierarchy { Hierarchy }
 import ./lists
 import ./releases { Release }
 import ./rules { Rule }
+import ./turns
 import ./versions { NewVersion, Saved, Version }
 
 pub fn add_routes(edit router: http.Router<Credential>) {
@@ -53,8 +54,9 @@ fn idle_rules(release: Hierarchy, definition: [Rule]) -> List<Rule> {
 
 fn show_differences(_: SignedIn<Credential>, request: Request, id: Int, release_id: Int) -> Report {
   (version, release) = (versions.in_force(id), releases.find(release_id))
-  earlier = release_before(version, release).read_hierarchy()
-  later = release.read_hierarchy()
+  current = release_before(version, release)
+  turns.wait_to_calculate(current.term_count + release.term_count)
+  (earlier, later) = (current.read_hierarchy(), release.read_hierarchy())
   list = lists.find(id)
   found = request.compute(() => differences.compare(earlier, later, list.rules()))
   Report {
