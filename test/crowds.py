@@ -2,7 +2,7 @@
 """Sends the built server more large requests at once than its memory could hold: a crowd for
 each route that works on a whole release or list, and then one with some of each. All have to succeed.
 
-The releases and the memory are both a tenth of a large vendor's.
+The releases and the memory are both a twentieth of a large vendor's.
 """
 import collections
 import http.client
@@ -12,7 +12,7 @@ from concurrent.futures import ThreadPoolExecutor
 
 from service import PORT, account, call, encode, serving
 
-SIZE = 100_000
+SIZE = 50_000
 TERMS = encode([
     {"code": f"C{number}", "name": f"Invented clinical finding number {number}",
      "parents": [f"C{number // 5}"] * (number > 0)}
@@ -91,7 +91,7 @@ def crowd(what, requests):
     return [f"{what}: {count} of {len(requests)} got {status}" for status, count in refusals.items()]
 
 
-with serving(STET_MEMORY="512M"):
+with serving(STET_MEMORY="256M"):
     terminologist, author, reviewer = map(account, ["terminologist", "author", "reviewer"])
     call(*load())
     call(*load(vocabulary=1))
