@@ -58,6 +58,14 @@ test "one branch from elsewhere excludes terms that are scattered through the li
   expect condensed(outline, "fracture arm leg rib") == "+fracture* -open*"
 }
 
+test "one branch excludes those terms even if their heading wasn't picked" {
+  outline = """
+    top; fracture top; open top; arm fracture; leg fracture; rib fracture; hip fracture;
+    toe fracture; open_arm fracture open; open_leg fracture open; open_rib fracture open
+    """
+  expect condensed(outline, "arm leg rib hip toe") == "+fracture* -fracture -open*"
+}
+
 test "a picked branch isn't passed over for other parents of its children" {
   outline = """
     fracture; arm; leg; a fracture arm; b fracture arm; c fracture arm;
