@@ -90,6 +90,32 @@ test "a condensed definition is exact, and no longer than the list" (
   expect definition.size <= is_picked.count(flag => flag)
 }
 
+type FewTerms = Int where 0 <= it <= 8
+data DrawnSite { plain: FewTerms, of_each_kind: [FewTerms; 2], is_heading_picked: Bool }
+
+// Fractures are grouped by site, and some are also of a kind that's unwanted, such as open ones.
+test "a list of one branch but for some kinds takes no more rules than its author would write" (
+  sites: [DrawnSite; 3],
+  is_top_picked: Bool,
+) {
+  var outline = "root; fracture root; kind0 root; kind1 root"
+  var written = if is_top_picked { "" } else { "-fracture " }
+  for number, site in sites {
+    outline.add("; site{number} fracture")
+    if not site.is_heading_picked { written.add("-site{number} ") }
+    for at in 0..site.plain { outline.add("; plain{number}_{at} site{number}") }
+    for kind, count in site.of_each_kind {
+      for at in 0..count {
+        outline.add("; other{number}_{kind}_{at} site{number} kind{kind}")
+      }
+    }
+  }
+
+  release = samples.outlined(outline)
+  definition = samples.definition("{written}+fracture* -kind0* -kind1*")
+  expect condense(release, rules.expand(release, definition)).size <= definition.size
+}
+
 // Tries every definition of up to `size` more rules from `choices`.
 fn can_define(entries: [Entry], codes: [Text], chosen: [Rule], choices: [Rule], size: Int) -> Bool {
   if samples.model_expand(entries, chosen) == codes { return true }
