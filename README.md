@@ -128,7 +128,8 @@ No proof sees what a SQL statement does, so the rest is only tested:
   release and rules to those calculations, and save or send their answers. Generated histories of
   loads, edits, approvals and acceptances are compared with a model after every step.
 - That a release is refused for a cycle only if it has one, and which rules a report calls idle.
-- That a condensed definition is short: never longer than the list, and the shortest on small trees.
+- That a condensed definition is short: never longer than the list, the shortest on small trees,
+  and no longer than an author's own for one branch less some kinds, with or without its headings.
 - That a version gives the terms that were approved, in order of code, with its own release's names.
 - That a version is as quick to read on a release that's just been loaded as on an old one. No route
   reads many more terms than it needs, even if Postgres's statistics are missing or old, though a

@@ -10,13 +10,23 @@ import ./rules { Rule }
 //   passed over because "arm disorder" and "leg disorder" have already taken its children.
 pub type Order = narrowest_first | picked_first
 
+// Which terms a list is likely to be written under. An author may pick only the terms that are
+// recorded, and none of the headings above them.
+pub type Headings = picked | above_picked
+
 // Proposes rules for the picked terms. A very deep or tangled hierarchy can take quadratic time, so
 // after following `max_links` links, this settles for the branches that it has found.
-pub fn propose(release: Hierarchy, is_picked: [Bool], order: Order, max_links: Int) -> List<Rule> {
+pub fn propose(
+  release: Hierarchy,
+  is_picked: [Bool],
+  order: Order,
+  headings: Headings,
+  max_links: Int,
+) -> List<Rule> {
   require is_picked.size == release.terms.size
 
   var search = Search.new(release, is_picked, max_links)
-  search.choose_exclusions()
+  search.choose_exclusions(headings)
   if order == :picked_first {
     for at in reverse 0..is_picked.size {
       if is_picked[at] { search.try_branch(at) }
@@ -36,6 +46,13 @@ type State {
   is_excluded: Bool = false,   // It's in an excluded branch.
   rule: rules.Action? = none,  // The branch rule that names it.
   last_walk: Int = 0,
+}
+
+fn State.is_heading(self, headings: Headings) -> Bool {
+  match headings {
+    :picked => @is_picked
+    :above_picked => not @is_unwanted
+  }
 }
 
 type Search {
@@ -94,14 +111,14 @@ fn Search.walk(
 }
 
 // Chooses the branch to exclude each unwanted term with. That's the one that has the most unwanted
-// children of picked terms, so one rule for "lesion" can take out every pathological fracture. A
+// children of headings, so one rule for "lesion" can take out every pathological fracture. A
 // tie goes to the narrower branch, which will take fewer terms of a later release by surprise.
-fn Search.choose_exclusions(edit self) {
+fn Search.choose_exclusions(edit self, headings: Headings) {
   var scores = List.filled(@states.size, 0)
   for at in 0..@states.size {
     if @links_left <= 0 { break }
     if @states[at].is_unwanted
-        and @parents.successors(at).any(parent => @states[parent].is_picked) {
+        and @parents.successors(at).any(parent => @states[parent].is_heading(headings)) {
       for above in @walk(at, :up, state => state.is_unwanted) { scores[above] += 1 }
     }
   }

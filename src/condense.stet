@@ -31,11 +31,22 @@ fn condense(release: Hierarchy, is_picked: [Bool], max_links: Int = search_links
   require is_picked.size == release.terms.size
   claim every at in 0..is_picked.size { rules.is_member(release, result, at) == is_picked[at] }
 
-  first =
-    complete(release, is_picked, branches.propose(release, is_picked, :picked_first, max_links))
-  second =
-    complete(release, is_picked, branches.propose(release, is_picked, :narrowest_first, max_links))
-  if first.size <= second.size { first } else { second }
+  var shortest = complete(
+    release,
+    is_picked,
+    branches.propose(release, is_picked, :picked_first, :picked, max_links),
+  )
+  for headings in branches.Headings.all {
+    invariant every at in 0..is_picked.size {
+      rules.is_member(release, shortest, at) == is_picked[at]
+    }
+
+    proposed = branches.propose(release, is_picked, :narrowest_first, headings, max_links)
+    definition = complete(release, is_picked, proposed)
+    if definition.size < shortest.size { shortest = definition }
+  }
+
+  shortest
 }
 
 // Returns the proposed rules, with a rule for each single term that they get wrong. The definition
