@@ -1,0 +1,24 @@
+#!/usr/bin/env python3
+"""Checks that the built server takes back the longest definitions that it condenses."""
+from service import account, call, serving
+
+
+def round_trip(terms, picked):
+    label = str(len(call(author, "/vocabularies/1/releases")["items"]))
+    release_id = call(terminologist, "/vocabularies/1/releases", {"label": label, "terms": terms})["id"]
+    definition = call(author, f"/releases/{release_id}/condense", {"codes": picked})
+    expanded = call(author, f"/releases/{release_id}/expand", definition)
+    assert [term["code"] for term in expanded["terms"]] == sorted(picked)
+    call(author, "/lists", {"name": label, "release_id": release_id, **definition})
+
+
+def unrelated_terms(code_length):
+    """Each needs a rule of its own, which is longer than its code."""
+    codes = [str(number).zfill(code_length) for number in range(1_000_000)]
+    return [{"code": code, "name": "T"} for code in codes], codes
+
+
+with serving():
+    terminologist, author = map(account, ["terminologist", "author"])
+    call(terminologist, "/vocabularies", {"name": "Invented"})
+    round_trip(*unrelated_terms(22))
