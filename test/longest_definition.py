@@ -18,7 +18,16 @@ def unrelated_terms(code_length):
     return [{"code": code, "name": "T"} for code in codes], codes
 
 
+def long_exclusions():
+    """The rules name terms that weren't picked, and whose codes are far longer than those that were."""
+    picked = [str(number) for number in range(500_002)]
+    unwanted = [str(number).ljust(100, "x") for number in range(499_997)]
+    terms = [{"code": code, "name": "T", "parents": ["Top"]} for code in picked + unwanted]
+    return [{"code": "Top", "name": "T"}, *terms], picked
+
+
 with serving():
     terminologist, author = map(account, ["terminologist", "author"])
     call(terminologist, "/vocabularies", {"name": "Invented"})
-    round_trip(*unrelated_terms(22))
+    round_trip(*unrelated_terms(64))  # A million of these just fit in the 64 MiB that picked codes may take.
+    round_trip(*long_exclusions())
