@@ -49,8 +49,8 @@ None.
 - A term is the same in two releases if its code is. Codes are case-sensitive, and have 1 to 100
   printable ASCII characters with no spaces. A term that's only renamed isn't a difference.
 - A release may have 1,000,000 terms and 2,000,000 links, in 128 MiB. A term may list 100 parents,
-  and its name may have 4,096 characters. Other names may have 200. Rules or picked codes may take
-  64 MiB.
+  and its name may have 4,096 characters. Other names may have 200. Picked codes may take 64 MiB,
+  and rules 128 MiB.
 - A draft, or a definition to expand, is refused if a rule names a code that its release lacks. If
   a later release retires that code, the rule does nothing there, and a report lists it under
   `idle_rules`.

@@ -16,7 +16,7 @@ pub type Paging = owned.Wanted<100>
 
 // The limits of a route that reads whole releases, or that may be sent most of one's codes. The
 // memory is for a report in which every term of the largest release is replaced.
-pub const heavy = http.Options { max_body: 64 << 20, memory: 4 << 30, cpu: 10s, time_limit: 5m }
+pub const heavy = http.Options { max_body: 128 << 20, memory: 4 << 30, cpu: 10s, time_limit: 5m }
 
 // Returns `refusal` with the terms that it's about, which go in the reply but not in the log.
 pub fn about_terms(take refusal: error.Error, codes: [Code]) -> error.Error {

@@ -13,7 +13,11 @@ import ./rules { Member, Rule }
 pub fn add_routes(edit router: http.Router<Credential>) {
   router.with(api.heavy, group => {
     group.read("POST /releases/:id/expand", expand)
-    group.read("POST /releases/:id/condense", condense_codes)
+
+    // Rules are longer than codes, and the other routes have to take back whatever this one gives.
+    group.with(http.Options { max_body: 64 << 20 }, picking => {
+      picking.read("POST /releases/:id/condense", condense_codes)
+    })
   })
 }
 
