@@ -825,6 +825,14 @@ test "lists, versions, reports and impacts agree with the model after every step
 
 // ## Roles
 
+fn every_row() -> List<List<Text?>> {
+  test_db.rows("""
+    select account::text from account union all select vocabulary::text from vocabulary
+    union all select release::text from release union all select code_list::text from code_list
+    union all select list_version::text from list_version order by 1
+    """)
+}
+
 test "each write takes one role, and a stranger can do nothing" {
   with_server(() => {
     team = Team()
@@ -846,12 +854,15 @@ test "each write takes one role, and a stranger can do nothing" {
     ]
 
     for (needed, method, path, body) in writes {
+      before = every_row()
       expect anonymous().call(method, path, body).status() == 401
       for (role, client) in clients {
         if role != needed { expect client.call(method, path, body).status() == 403 }
       }
 
+      expect every_row() == before
       expect clients[Int(needed)].1.call(method, path, body).status() < 300
+      expect every_row() != before
     }
 
     for path in [
