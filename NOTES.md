@@ -1,7 +1,9 @@
 # Notes
 
 ## Open questions
-None.
+- Should a term show every changed link above it? It shows one for each of its parents, which keeps
+  a report's size in step with the release's. So if a parent loses two links, and a rule keeps that
+  parent itself out of the list, the second link is shown nowhere.
 
 ## Rules that must always hold
 1. A list has every term that its rules include and don't exclude, and no other.

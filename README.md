@@ -102,8 +102,8 @@ These are proved for every hierarchy and definition, of each calculation that re
   an excluded one, and leaves by the reverse.
 - A link is blamed only if one release lacks it, and has no other way to include the term, or to
   exclude it. It's the first such link on a path from the term up to a branch that a rule names.
-- No cause is left out. Each parent that a term came or went by has a link, and a new or retired
-  term says so.
+- Each parent that a term came or went by has a link, and a new or retired term says so. If several
+  links changed above one parent, the term is given just one of them.
 - An impact's counts of terms that enter and leave are the sizes of that list's differences, given
   the codes that were worked out for its version.
 

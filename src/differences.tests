@@ -43,6 +43,10 @@ test "a term that loses two paths is given both links" {
     == ["-c: removed c>a (include)", "-d: removed d>b (include), removed c>a (include)"]
 }
 
+test "a term is given one link for a parent that lost two, even if that parent isn't listed" {
+  expect report("+a* +x* -p", "a; x; p a x; c p", "a; x; p; c p") == ["-c: removed p>a (include)"]
+}
+
 test "a term that moves from an excluded branch to an included one is given both links" {
   expect report("+a* -x*", "a; x; b x", "a; x; b a")
     == ["+b: added b>a (include), removed b>x (exclude)"]
