@@ -571,6 +571,17 @@ test "a reviewer sees what a release would change, and the list changes only whe
   })
 }
 
+test "a rule for a branch that's been retired is called idle, though no term moves" {
+  with_server(() => {
+    team = Team()
+    list = team.publish("All", team.load("2026", "a; x a; y a"), "+a* -x* +y* -y")
+    later = team.load("2027", "a")
+    expect team.reviewer.get("{list}/differences/{later}").json_at("idle_rules")
+      == json.encode(samples.definition("-x* +y* -y"))
+    expect team.reviewer.get("/releases/{later}/impact").int_at("items.0.idle_rule_count") == 3
+  })
+}
+
 test "each version has its own terms in order of code, with the names that they had in its release" {
   with_server(() => {
     team = Team()
@@ -798,6 +809,8 @@ fn Model.expect_same_lists(self) {
     report = client.get("{path}/differences/{newest + 1}")
     expect codes_at(report, "entering") == entering.join(" ")
     expect codes_at(report, "leaving") == leaving.join(" ")
+    idle = list.rules.filter(rule => @releases[newest].all(entry => entry.code != rule.code))
+    expect report.json_at("idle_rules") == json.encode(idle)
     expected_impacts.push("List {at} +{entering.size} -{leaving.size}")
   }
 
