@@ -4,6 +4,15 @@
 - Should a term show every changed link above it? It shows one for each of its parents, which keeps
   a report's size in step with the release's. So if a parent loses two links, and a rule keeps that
   parent itself out of the list, the second link is shown nowhere.
+- Should an admin be kept from acting as others? An admin is shown each token that they hand out, so
+  one person can draft a list as an author and approve it as a reviewer. Preventing that would take
+  tokens that only their owners see, or sign-in through the vendor's own accounts.
+- Should the first admin's account take a token? Replacing that account's token doesn't end
+  `ADMIN_TOKEN`, and changing `ADMIN_TOKEN` doesn't end a token that the account was given. So if
+  either leaks, do both. The alternative is to refuse that account a token.
+- Should each account have a limit? Turns go in order of arrival, so one account that sends hundreds
+  of requests about a large release delays everyone's work on large releases, even approvals. A
+  limit would prevent that, but would refuse a system that sends many at once on purpose.
 
 ## Rules that must always hold
 1. A list has every term that its rules include and don't exclude, and no other.
@@ -47,12 +56,12 @@
 - If a copy of the server freezes or is cut off in the middle of a write, other writes to that list
   or vocabulary wait for up to 20 s, until the database gives it up.
 - A release is refused whole if it has a repeated code, a parent that isn't a term, or a cycle. It
-  may have several roots. A parent that's listed twice counts once.
+  may have several roots. A parent that's listed twice makes one link.
 - A term is the same in two releases if its code is. Codes are case-sensitive, and have 1 to 100
   printable ASCII characters with no spaces. A term that's only renamed isn't a difference.
 - A release may have 1,000,000 terms and 2,000,000 links, in 128 MiB. A term may list 100 parents,
   and its name may have 4,096 characters. Other names may have 200. Picked codes may take 64 MiB,
-  and rules 128 MiB.
+  and rules 128 MiB. The limits on parents and links count a parent each time that it's listed.
 - A draft, or a definition to expand, is refused if a rule names a code that its release lacks. If
   a later release retires that code, the rule does nothing there, and a report lists it under
   `idle_rules`.

@@ -61,7 +61,7 @@ may use a route that has no role here.
 | Route | Role | What it does |
 |-|-|-|
 | `POST /accounts` | admin | Adds an account, from its `name` and `role` |
-| `POST /accounts/:id/token` | admin | Gives it a new token, which ends the last |
+| `POST /accounts/:id/token` | admin | Gives it a new token, which ends the last that this route gave it |
 | `POST /vocabularies` | terminologist | Adds a vocabulary, from its `name` |
 | `POST /vocabularies/:id/releases` | terminologist | Loads a release, from its `label` and `terms` in any order |
 | `GET /vocabularies`, `/vocabularies/:id/releases`, `/releases/:id` | | Shows what's been loaded |
