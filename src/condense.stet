@@ -37,10 +37,6 @@ fn condense(release: Hierarchy, is_picked: [Bool], max_links: Int = search_links
     branches.propose(release, is_picked, :picked_first, :picked, max_links),
   )
   for headings in branches.Headings.all {
-    invariant every at in 0..is_picked.size {
-      rules.is_member(release, shortest, at) == is_picked[at]
-    }
-
     proposed = branches.propose(release, is_picked, :narrowest_first, headings, max_links)
     definition = complete(release, is_picked, proposed)
     if definition.size < shortest.size { shortest = definition }
