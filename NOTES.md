@@ -13,6 +13,9 @@
 - Should each account have a limit? Turns go in order of arrival, so one account that sends hundreds
   of requests about a large release delays everyone's work on large releases, even approvals. A
   limit would prevent that, but would refuse a system that sends many at once on purpose.
+- How many loads may arrive at once? Rule 10 is only kept while their bodies fit in memory, which
+  with 4 GB is about ten of a million terms. More could wait for room if `queue_timeout` were raised,
+  but then every request would wait that long on an overloaded server, in place of getting 503.
 
 ## Rules that must always hold
 1. A list has every term that its rules include and don't exclude, and no other.
@@ -51,8 +54,9 @@
 - Large loads also take turns by memory, and so does other work on a release of over 10,000 terms,
   in order of arrival. Neither kind waits for the other, and reading an approved list waits for
   neither. A load is refused for its flaws only once its turn comes.
-- A request is given up after 5 minutes, or a load after 10, counting the wait for its turn. Bodies
-  may take a quarter of the server's memory together. One that finds no room for 30 s gets 503.
+- Work on a release is given up after 5 minutes, or a load after 10, counting the wait for its turn.
+- Large bodies may take a quarter of the server's memory together. One that finds no room for 30 s
+  gets 503, and has to be sent again.
 - If a copy of the server freezes or is cut off in the middle of a write, other writes to that list
   or vocabulary wait for up to 20 s, until the database gives it up.
 - A release is refused whole if it has a repeated code, a parent that isn't a term, or a cycle. It
