@@ -4,18 +4,9 @@
 - Should a term show every changed link above it? It shows one for each of its parents, which keeps
   a report's size in step with the release's. So if a parent loses two links, and a rule keeps that
   parent itself out of the list, the second link is shown nowhere.
-- Should an admin be kept from acting as others? An admin is shown each token that they hand out, so
-  one person can draft a list as an author and approve it as a reviewer. Preventing that would take
-  tokens that only their owners see, or sign-in through the vendor's own accounts.
 - Should the first admin's account take a token? Replacing that account's token doesn't end
   `ADMIN_TOKEN`, and changing `ADMIN_TOKEN` doesn't end a token that the account was given. So if
   either leaks, do both. The alternative is to refuse that account a token.
-- Should each account have a limit? Turns go in order of arrival, so one account that sends hundreds
-  of requests about a large release delays everyone's work on large releases, even approvals. A
-  limit would prevent that, but would refuse a system that sends many at once on purpose.
-- How many loads may arrive at once? Rule 10 is only kept while their bodies fit in memory, which
-  with 4 GB is about ten of a million terms. More could wait for room if `queue_timeout` were raised,
-  but then every request would wait that long on an overloaded server, in place of getting 503.
 
 ## Rules that must always hold
 1. A list has every term that its rules include and don't exclude, and no other.
@@ -30,7 +21,8 @@
    however many releases came before, and without anyone tending the database.
 9. Each version gives exactly the terms that were approved, in order of code, with the names that
    they had in that version's release.
-10. A valid release loads, whatever reviewers and other terminologists are doing meanwhile.
+10. A valid release loads, whatever reviewers and other terminologists are doing meanwhile. But a
+    large body that finds no room for 30 s gets 503, and has to be sent again.
 11. The order of a vocabulary's releases never changes once it's been seen.
 
 ## Other rules
@@ -55,8 +47,6 @@
   in order of arrival. Neither kind waits for the other, and reading an approved list waits for
   neither. A load is refused for its flaws only once its turn comes.
 - Work on a release is given up after 5 minutes, or a load after 10, counting the wait for its turn.
-- Large bodies may take a quarter of the server's memory together. One that finds no room for 30 s
-  gets 503, and has to be sent again.
 - If a copy of the server freezes or is cut off in the middle of a write, other writes to that list
   or vocabulary wait for up to 20 s, until the database gives it up.
 - A release is refused whole if it has a repeated code, a parent that isn't a term, or a cycle. It

@@ -18,6 +18,14 @@ is 16 by default. Loads always leave some for other writes, if there are at leas
 Large requests take turns, so that they fit in the machine's memory, or in `STET_MEMORY` if that's
 set. With 4 GB and releases of a million terms, that's one load at a time, and one report.
 
+## Limits
+- Admins are trusted. An admin sees each token that they hand out, and so could act as both the
+  author of a list and its reviewer.
+- An account has no limit of its own. Turns go in order of arrival, so one account that sends many
+  requests about large releases delays everyone's work on large releases, even approvals.
+- Large bodies may take a quarter of the server's memory together, which with 4 GB is about ten
+  releases of a million terms. One that finds no room for 30 s gets 503, and has to be sent again.
+
 ## An example
 This uses curl and python3, on a new database.
 
