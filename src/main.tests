@@ -46,6 +46,38 @@ test "only an admin hands out tokens, and a new token ends the last one" {
   })
 }
 
+test "the first admin's account isn't given a token, since that wouldn't end ADMIN_TOKEN" {
+  with_server(() => {
+    (second_admin, reviewer) = (add_account(:admin), add_account(:reviewer))
+    before = every_row()
+    for client in [admin(), second_admin] {
+      reply = client.post("/accounts/1/token", "")
+      expect reply.status() == 409 and reply.text_at("code") == "first_admin"
+      expect reply.text_at("error").contains("change ADMIN_TOKEN")
+    }
+
+    expect reviewer.post("/accounts/1/token", "").status() == 403
+    expect anonymous().post("/accounts/1/token", "").status() == 401
+    expect every_row() == before
+
+    expect admin().post("/accounts", `{"name":"Ann","role":"author"}`).status() == 201
+    expect admin().post("/accounts/2/token", "").status() == 201
+    expect second_admin.get("/lists").status() == 401
+  })
+}
+
+test "a token that an earlier build gave the first admin has ended, and no other has" {
+  inserts: [Sql] = [
+    "insert into account (name, role) values ('second', 'admin'), ('third', 'reviewer')",
+    "update account set token_hash = sha256(convert_to('the token of account ' || id, 'utf8'))",
+  ]
+  test_db.run(main, database.Migrations.steps[..19], inserts: inserts, () => {
+    clients = [1, 2, 3].map(id => with_token("account {id}", "the token of account {id}"))
+    expect clients.map(client => client.get("/lists").status()) == [401, 200, 200]
+    expect admin().get("/lists").status() == 200
+  })
+}
+
 // ## Vocabularies
 
 test "a terminologist adds a vocabulary, under a name of its own" {
