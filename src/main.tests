@@ -66,15 +66,57 @@ test "the first admin's account isn't given a token, since that wouldn't end ADM
   })
 }
 
-test "a token that an earlier build gave the first admin has ended, and no other has" {
+fn old_token(id: Int) -> Text { "the old token of account {id}" }
+
+// Starts on the tables of a build that gave a token to any account. Account 2 is an admin, account
+// 3 is a reviewer, and each of the three has its `old_token`.
+fn with_old_tokens(scene: fn()) {
   inserts: [Sql] = [
     "insert into account (name, role) values ('second', 'admin'), ('third', 'reviewer')",
-    "update account set token_hash = sha256(convert_to('the token of account ' || id, 'utf8'))",
+    "update account set token_hash = sha256(convert_to('the old token of account ' || id, 'utf8'))",
   ]
-  test_db.run(main, database.Migrations.steps[..19], inserts: inserts, () => {
-    clients = [1, 2, 3].map(id => with_token("account {id}", "the token of account {id}"))
-    expect clients.map(client => client.get("/lists").status()) == [401, 200, 200]
-    expect admin().get("/lists").status() == 200
+  test_db.run(main, database.Migrations.steps[..19], inserts: inserts, scene)
+}
+
+fn status_with(token: Str) -> Int { with_token("holder", token).get("/lists").status() }
+
+test "a token that an earlier build gave the first admin has ended, and no other has" {
+  with_old_tokens(() => {
+    expect [1, 2, 3].map(id => status_with(old_token(id))) == [401, 200, 200]
+    expect status_with(admin_token) == 200
+  })
+}
+
+type AccountId = Int where 1 <= it <= 3
+type TokenChange = replace(id: AccountId, is_by_first_admin: Bool) | change_setting
+type TokenChanges = List<TokenChange> where it.size <= 6
+
+test "only an account's newest token signs in, however its tokens are replaced" (
+  changes: TokenChanges,
+) {
+  set_time_limit(120s)
+  with_old_tokens(() => {
+    // Each account's tokens, oldest first.
+    var tokens: List<List<Text>> = [[old_token(1), admin_token], [old_token(2)], [old_token(3)]]
+    for index, change in changes {
+      match change {
+        :replace(id, is_by_first_admin) => {
+          caller = tokens[if is_by_first_admin { 0 } else { 1 }].last() else panic("it has one")
+          reply = with_token("admin", caller).post("/accounts/{id}/token", "")
+          if id != 1 or reply.status() == 201 { tokens[id - 1].push(reply.text_at("token")) }
+        }
+        :change_setting => {
+          token = "{admin_token}, after change {index}"
+          Keys.put("ADMIN_TOKEN", token)
+          scenarios.start([])
+          tokens[0].push(token)
+        }
+      }
+
+      for given in tokens {
+        expect given.map(token => status_with(token)) == List.filled(given.size - 1, 401) + [200]
+      }
+    }
   })
 }
 
