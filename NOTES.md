@@ -4,9 +4,6 @@
 - Should a term show every changed link above it? It shows one for each of its parents, which keeps
   a report's size in step with the release's. So if a parent loses two links, and a rule keeps that
   parent itself out of the list, the second link is shown nowhere.
-- Should the first admin's account take a token? Replacing that account's token doesn't end
-  `ADMIN_TOKEN`, and changing `ADMIN_TOKEN` doesn't end a token that the account was given. So if
-  either leaks, do both. The alternative is to refuse that account a token.
 
 ## Rules that must always hold
 1. A list has every term that its rules include and don't exclude, and no other.
@@ -24,6 +21,8 @@
 10. A valid release loads, whatever reviewers and other terminologists are doing meanwhile. But a
     large body that finds no room for 30 s gets 503, and has to be sent again.
 11. The order of a vocabulary's releases never changes once it's been seen.
+12. Once an account's token has been replaced, or `ADMIN_TOKEN` changed for account 1, no earlier
+    token signs in as that account.
 
 ## Other rules
 - An exclusion wins even over a rule that includes the term by name.

@@ -15,6 +15,9 @@ That serves http://127.0.0.1:8080 on a development database. For a database of y
 lists the names that it answers to. `SQL_POOL` is how many connections it has to the database, which
 is 16 by default. Loads always leave some for other writes, if there are at least 5.
 
+Account 1, the first admin, signs in by `ADMIN_TOKEN` alone. To replace that token, change the
+setting and restart every copy of the server.
+
 Large requests take turns, so that they fit in the machine's memory, or in `STET_MEMORY` if that's
 set. With 4 GB and releases of a million terms, that's one load at a time, and one report.
 
@@ -69,7 +72,7 @@ may use a route that has no role here.
 | Route | Role | What it does |
 |-|-|-|
 | `POST /accounts` | admin | Adds an account, from its `name` and `role` |
-| `POST /accounts/:id/token` | admin | Gives it a new token, which ends the last that this route gave it |
+| `POST /accounts/:id/token` | admin | Gives it a new token, which ends its last. Account 1 gets 409, `first_admin` |
 | `POST /vocabularies` | terminologist | Adds a vocabulary, from its `name` |
 | `POST /vocabularies/:id/releases` | terminologist | Loads a release, from its `label` and `terms` in any order |
 | `GET /vocabularies`, `/vocabularies/:id/releases`, `/releases/:id` | | Shows what's been loaded |
@@ -127,6 +130,7 @@ These are checked at run time, and tested:
 - The database commits a release only with as many terms as it says it has. After that it refuses to
   edit the release, or to add, edit or remove a term.
 - It refuses to edit or remove an approved list's rules and versions, or to change an account's role.
+- It refuses to give account 1 a stored token.
 - It refuses a version that has no reviewer, a first version that isn't on its draft's release, and
   any other that isn't on a later release of the same vocabulary.
 - Expanding a release, or reading a version, fails with 500 if any of its terms is missing.
@@ -144,6 +148,8 @@ No proof sees what a SQL statement does, so the rest is only tested:
   search by `name` or `parent` may read its whole release. These tests need psql and Postgres 15 or
   later.
 - That each write takes its one role. The test finds the routes itself, so it tries new ones too.
+- That only an account's newest token signs in, after any replacements and changes of `ADMIN_TOKEN`,
+  also on tables in which an earlier build gave account 1 a token.
 - That a write is refused if its token is replaced while it's being sent or waiting its turn.
 - Races between loads, authors and reviewers, also on two copies of the server, and crashes while
   loading or accepting a release.

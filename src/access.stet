@@ -20,9 +20,9 @@ pub Role is Json
 pub Role is Row
 
 // The first migration adds this account, which is an admin.
-const admin_id = 1
+pub const admin_id = 1
 
-// The admin's token is a setting, and has no hash here. Every other is stored, as its hash.
+// That account's one token is a setting, and has no hash here. Every other is stored, as its hash.
 pub type Credential { account_id: Int, token_hash: [u8; 32]? }
 
 data TokenOwner is Row { id: Int, role: Role }

@@ -1,4 +1,5 @@
 // An admin adds accounts, and hands out their tokens.
+import error
 import json { Json }
 import server/auth
 import server/db { Tx }
@@ -26,6 +27,10 @@ fn add_account(admin: Admin, edit tx: Tx, new: NewAccount) -> Created<Added> {
 
 // The account's last token stops working. `must_change` fails with 404 if no row matches.
 fn replace_token(admin: Admin, edit tx: Tx, id: Int) -> http.Response {
+  if id == access.admin_id {
+    fail error.conflict("to replace this account's token, change ADMIN_TOKEN", code: "first_admin")
+  }
+
   token = auth.new_token()
   tx.must_change(
     "update {access.writable_accounts(admin)} set token_hash = {token.hash} where id = {id}"

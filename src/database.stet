@@ -146,5 +146,14 @@ pub Migrations is db.Schema {
         """,
     ).ignorable(),
     db_rules.on_update("role_is_final", "account", "new.role = old.role").ignorable(),
+    // A stored token would outlast a change of ADMIN_TOKEN. The rule comes first, so that an older
+    // build which is still serving can't store another after this one is ended.
+    db_rules.on_update(
+      "first_admin_has_no_token",
+      "account",
+      "new.id <> 1 or new.token_hash is null",
+    ).ignorable(),
+    db.step("end_first_admin_token", "update account set token_hash = null where id = 1")
+      .ignorable(),
   ]
 }

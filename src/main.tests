@@ -598,6 +598,13 @@ test "a version that has a code which its release lacks isn't shown without it" 
   })
 }
 
+test "the database refuses to store a token for the first admin" {
+  with_server(() => {
+    expect objection("update account set token_hash = sha256('a token') where id = 1")
+      .contains("first_admin_has_no_token")
+  })
+}
+
 test "the database refuses to make an author a reviewer" {
   with_server(() => {
     _ = add_account(:author)
