@@ -1,16 +1,18 @@
 // What a later release does to a list: which terms enter, which leave, and why.
+// The results borrow their text from the releases, since a report may repeat a code millions of
+// times.
 import json { Json }
-import ./hierarchy { Code, Hierarchy }
+import ./hierarchy { Hierarchy }
 import ./rules { Action, Rule, is_listed }
 
 // A link that only one of two releases has. There it leads into a branch that a rule includes or
 // excludes, and `action` says which.
-pub data Link { child: Code, parent: Code, action: Action }
+pub data Link { child: Str, parent: Str, action: Action }
 
 pub type Cause = link_added(Link) | link_removed(Link) | term_added | term_removed
 
 // A term that enters a list, or leaves it.
-pub data Move { code: Code, name: Text, causes: List<Cause> }
+pub data Move { code: Str, name: Str, causes: List<Cause> }
 pub data Differences { entering: List<Move>, leaving: List<Move> }
 
 pub Cause is Json { tag = :member("change") }

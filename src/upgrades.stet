@@ -52,21 +52,32 @@ fn idle_rules(release: Hierarchy, definition: [Rule]) -> List<Rule> {
   definition.filter(rule => release.find(rule.code) is none)
 }
 
-fn show_differences(_: SignedIn<Credential>, request: Request, id: Int, release_id: Int) -> Report {
+fn show_differences(
+  _: SignedIn<Credential>,
+  request: Request,
+  id: Int,
+  release_id: Int,
+) -> http.Response {
   (version, release) = (versions.in_force(id), releases.find(release_id))
   current = release_before(version, release)
   turns.wait_to_calculate(current.term_count + release.term_count)
   (earlier, later) = (current.read_hierarchy(), release.read_hierarchy())
   list = lists.find(id)
-  found = request.compute(() => differences.compare(earlier, later, list.rules()))
-  Report {
-    version: version.version,
-    from_release_id: version.release_id,
-    release_id,
-    entering: take found.entering,
-    leaving: take found.leaving,
-    idle_rules: idle_rules(later, list.rules()),
-  }
+
+  // The report borrows from the releases, so it can only leave `compute` as JSON.
+  body = request.compute(() => {
+    found = differences.compare(earlier, later, list.rules())
+    json.encode(Report {
+      version: version.version,
+      from_release_id: version.release_id,
+      release_id,
+      entering: take found.entering,
+      leaving: take found.leaving,
+      idle_rules: idle_rules(later, list.rules()),
+    })
+  })
+
+  http.json(200, body)
 }
 
 // ## Every list that a release would affect
