@@ -652,6 +652,22 @@ test "a reviewer sees what a release would change, and the list changes only whe
   })
 }
 
+test "a report has both links that take a term out, though the term is given one" {
+  with_server(() => {
+    team = Team()
+    first = team.load("2026", "FX; LES; TUM; PATH; X FX PATH")
+    list = team.publish("Fractures", first, "+FX* -LES* -TUM*")
+    second = team.load("2027", "FX; LES; TUM; PATH LES TUM; X FX PATH")
+
+    report = team.reviewer.get("{list}/differences/{second}")
+    to_les = `{"change":"link_added","child":"PATH","parent":"LES","action":"exclude"}`
+    to_tum = `{"change":"link_added","child":"PATH","parent":"TUM","action":"exclude"}`
+    expect codes_at(report, "leaving") == "X" and report.json_at("leaving.0.causes") == "[{to_les}]"
+    expect report.body.contains(to_tum)
+    expect report.json_at("links") == "[{to_les},{to_tum}]"
+  })
+}
+
 test "a rule for a branch that's been retired is called idle, though no term moves" {
   with_server(() => {
     team = Team()
