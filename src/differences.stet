@@ -10,12 +10,16 @@ import ./rules { Action, Rule, is_listed }
 pub data Link { child: Str, parent: Str, action: Action }
 
 pub type Cause = link_added(Link) | link_removed(Link) | term_added | term_removed
+pub type LinkChange = link_added(Link) | link_removed(Link)
 
 // A term that enters a list, or leaves it.
 pub data Move { code: Str, name: Str, causes: List<Cause> }
-pub data Differences { entering: List<Move>, leaving: List<Move> }
+
+// A term's causes may leave out a link that's responsible, but `links` has them all.
+pub data Differences { entering: List<Move>, leaving: List<Move>, links: List<LinkChange> }
 
 pub Cause is Json { tag = :member("change") }
+pub LinkChange is Json { tag = :member("change") }
 pub Move is Json
 
 // ## What a report has to say
@@ -158,9 +162,36 @@ pub spec fn is_tidy(release: Hierarchy, moves: [Move]) -> Bool {
   }) and every move in moves { release.has_term(move.code, move.name) }
 }
 
+// Whether only `here` has the link, and it's to blame for some term that enters or leaves.
+pub spec fn is_responsible(
+  here: Hierarchy,
+  there: Hierarchy,
+  definition: [Rule],
+  link: Link,
+) -> Bool {
+  any term in here.terms {
+    is_listed(here, definition, term.code) != is_listed(there, definition, term.code)
+      and is_to_blame(here, there, definition, term.code, link)
+  }
+}
+
+// Whether the links are in order of child and then parent, and no two have the same of both.
+pub spec fn are_in_order(links: [LinkChange]) -> Bool {
+  every i in 0..links.size {
+    every j in 0..i { links[j].ends() < links[i].ends() }
+  }
+}
+
+fn LinkChange.ends(self) -> (Str, Str) {
+  match self {
+    :link_added(link) | :link_removed(link) => (link.child, link.parent)
+  }
+}
+
 // ## Comparing
 
-// Returns the terms that enter and leave, once each and in order of their codes.
+// Returns the terms that enter and leave, and the links responsible, once each and in order of
+// their codes.
 pub fn compare(earlier: Hierarchy, later: Hierarchy, definition: [Rule]) -> Differences {
   claim every code: Text {
     result.entering.any(move => move.code == code)
@@ -191,10 +222,29 @@ pub fn compare(earlier: Hierarchy, later: Hierarchy, definition: [Rule]) -> Diff
     has_every_cause(earlier, later, definition, move.code, move.causes)
   }
 
-  Differences {
-    entering: moves(later, earlier, definition, :entering),
-    leaving: moves(earlier, later, definition, :leaving),
+  claim every link: Link {
+    result.links.has(:link_added(link)) == is_responsible(later, earlier, definition, link)
   }
+
+  claim every link: Link {
+    result.links.has(:link_removed(link)) == is_responsible(earlier, later, definition, link)
+  }
+
+  claim are_in_order(result.links)
+
+  entering = moves(later, earlier, definition, :entering)
+  leaving = moves(earlier, later, definition, :leaving)
+  var links = List<LinkChange>()
+  for move in entering + leaving {
+    for cause in move.causes {
+      if cause is :link_added(link) { links.push(:link_added(link)) }
+      if cause is :link_removed(link) { links.push(:link_removed(link)) }
+    }
+  }
+
+  links.sort_by(change => change.ends())
+  links.dedup()
+  Differences { entering, leaving, links }
 }
 
 type Way = entering | leaving

@@ -1,3 +1,4 @@
+import json
 import ./hierarchy { Entry }
 import ./samples { DrawnRelease, DrawnRule }
 
@@ -119,7 +120,64 @@ test "a report and its counts agree with the model" (
   found = compare(Hierarchy.of(earlier), Hierarchy.of(later), definition)
   expect_moves(found.entering, later, earlier, definition, :entering)
   expect_moves(found.leaving, earlier, later, definition, :leaving)
+  expect json.encode(found.links) == json.encode(samples.model_links(earlier, later, definition))
 
   expect count(samples.model_expand(earlier, definition), Hierarchy.of(later), definition)
     == Counts { entering: found.entering.size, leaving: found.leaving.size }
+}
+
+// Which releases have a link. Drawing this for every pair of terms makes changed links meet often.
+type Presence = neither | both | only_earlier | only_later
+
+// Each of six terms may be under any that has a lower number.
+fn entries_with(presences: [Presence; 15], own: Presence) -> List<Entry> {
+  var links = List<(samples.Number, samples.Number)>(), pair = 0
+  for child in 0..6 {
+    for parent in 0..child {
+      if presences[pair] == :both or presences[pair] == own { links.push((child, parent)) }
+      pair += 1
+    }
+  }
+
+  DrawnRelease { links, absent: [], is_reversed: false }.entries()
+}
+
+// The release without these links.
+fn corrected(entries: [Entry], links: [LinkChange]) -> List<Entry> {
+  entries.map(entry => Entry {
+    ..entry,
+    parents: entry.parents.filter(
+      parent => links.all(link => link.ends() != (entry.code[..], parent[..]))
+    ),
+  })
+}
+
+// Whether the release includes the term, or excludes it.
+fn model_does(entries: [Entry], definition: [Rule], action: Action, code: Str) -> Bool {
+  definition.any(rule => rule.action == action and samples.model_covers(entries, rule, code))
+}
+
+test "a report has every link responsible, so a reviewer who has those corrected finds no more" (
+  presences: [Presence; 15],
+) {
+  (earlier, later) = (entries_with(presences, :only_earlier), entries_with(presences, :only_later))
+  for written in [
+    "+t0* -t1* -t2*", "+t0* +t1* -t2 -t3", "+t0* +t4 +t5 -t1*", "-t0* +t1* +t2* -t3",
+  ] {
+    definition = samples.definition(written)
+    found = compare(Hierarchy.of(earlier), Hierarchy.of(later), definition)
+
+    // If only one release includes a term that moves, or excludes it, it takes those links to do
+    // so.
+    for (here, there) in [(earlier, later), (later, earlier)] {
+      for move in found.entering + found.leaving {
+        for action in Action.all {
+          expect model_does(there, definition, action, move.code)
+            or not model_does(corrected(here, found.links), definition, action, move.code)
+        }
+      }
+    }
+
+    expect json.encode(found.links) == json.encode(samples.model_links(earlier, later, definition))
+  }
 }

@@ -906,6 +906,8 @@ fn Model.expect_same_lists(self) {
     report = client.get("{path}/differences/{newest + 1}")
     expect codes_at(report, "entering") == entering.join(" ")
     expect codes_at(report, "leaving") == leaving.join(" ")
+    expect report.json_at("links")
+      == json.encode(samples.model_links(@releases[current], @releases[newest], list.rules))
     idle = list.rules.filter(rule => @releases[newest].all(entry => entry.code != rule.code))
     expect report.json_at("idle_rules") == json.encode(idle)
     expected_impacts.push("List {at} +{entering.size} -{leaving.size}")

@@ -1,4 +1,5 @@
 // Hierarchies, definitions and a model of expansion, for the tests of several modules.
+import json { Json }
 import ./hierarchy { Code, Entry, Hierarchy }
 import ./rules { Action, Rule, Scope }
 
@@ -104,4 +105,56 @@ pub fn model_expand(entries: [Entry], definition: [Rule]) -> List<Text> {
   }
 
   codes.sorted()
+}
+
+pub data ModelLink is Json { change: Text, child: Text, parent: Text, action: Action }
+
+// Each path from a term up to `top`, as the child and the parent of each of its links.
+fn model_paths(entries: [Entry], code: Str, top: Str) -> List<List<(Text, Text)>> {
+  entry = entries.first_where(each => each.code == code) else return []
+  if code == top { return [[]] }
+
+  var paths = List<List<(Text, Text)>>()
+  for parent in entry.parents {
+    for rest in model_paths(entries, parent, top) { paths.push([("{code}", "{parent}")] + rest) }
+  }
+
+  paths
+}
+
+// The links that only `here` has, and that are responsible for a term entering or leaving.
+fn model_links_of(
+  here: [Entry],
+  there: [Entry],
+  definition: [Rule],
+  change: Str,
+) -> List<ModelLink> {
+  (listed_here, listed_there) = (model_expand(here, definition), model_expand(there, definition))
+  var links = List<ModelLink>()
+  for term in here {
+    if listed_here.has(term.code) == listed_there.has(term.code) { continue }
+    for rule in definition.filter(each => each.scope == :branch) {
+      if definition.any(
+        other => other.action == rule.action and model_covers(there, other, term.code)
+      ) {
+        continue
+      }
+
+      for path in model_paths(here, term.code, rule.code) {
+        (child, parent) = path.first_where(link => {
+          not there.any(entry => entry.code == link.0 and entry.parents.any(code => code == link.1))
+        }) else continue
+
+        links.push_unique(ModelLink { change, child, parent, action: rule.action })
+      }
+    }
+  }
+
+  links
+}
+
+pub fn model_links(earlier: [Entry], later: [Entry], definition: [Rule]) -> List<ModelLink> {
+  added = model_links_of(later, earlier, definition, "link_added")
+  removed = model_links_of(earlier, later, definition, "link_removed")
+  (added + removed).sorted_by(link => (link.child[..], link.parent[..]))
 }

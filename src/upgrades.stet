@@ -10,7 +10,7 @@ import server/http { CallKey, Created, Request, SignedIn }
 import server/verbs { Verbs }
 import ./access { Credential, Reviewer }
 import ./api { Paging }
-import ./differences { Move }
+import ./differences { LinkChange, Move }
 import ./hierarchy { Hierarchy }
 import ./lists
 import ./releases { Release }
@@ -44,6 +44,7 @@ data Report is Json {
   release_id: Int,
   entering: List<Move>,
   leaving: List<Move>,
+  links: List<LinkChange>,
   idle_rules: List<Rule>,
 }
 
@@ -73,6 +74,7 @@ fn show_differences(
       release_id,
       entering: take found.entering,
       leaving: take found.leaving,
+      links: take found.links,
       idle_rules: idle_rules(later, list.rules()),
     })
   })
