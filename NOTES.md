@@ -1,16 +1,14 @@
 # Notes
 
 ## Open questions
-- Should a term show every changed link above it? It shows one for each of its parents, which keeps
-  a report's size in step with the release's. So if a parent loses two links, and a rule keeps that
-  parent itself out of the list, the second link is shown nowhere.
+None.
 
 ## Rules that must always hold
 1. A list has every term that its rules include and don't exclude, and no other.
 2. An excluded term stays out, even when another parent leads to it.
 3. A condensed definition expands to exactly the codes that were picked.
-4. A reviewer is shown every term that a new release brings in or takes out, and the changed link
-   responsible.
+4. A reviewer is shown every term that a new release brings in or takes out. Every changed link
+   that's responsible is in the report's `links`, and no other link is.
 5. An approved list never changes until a reviewer accepts the new release's differences.
 6. A reviewer approves exactly what they were shown, even if someone else acts at the same time.
 7. A release is loaded whole or not at all, and never changes afterward.

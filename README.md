@@ -87,13 +87,15 @@ may use a route that has no role here.
 | `GET /lists/:id/approved` | | Shows the version in force, with its terms |
 | `GET /lists/:id/versions`, `/lists/:id/versions/:version` | | Shows a list's history |
 | `GET /releases/:id/impact` | | Counts the terms that would enter and leave each approved list |
-| `GET /lists/:id/differences/:release_id` | | Shows each of those terms, with its `causes` |
+| `GET /lists/:id/differences/:release_id` | | Shows each of those terms, with its `causes`, and all `links` responsible |
 | `POST /lists/:id/accept` | reviewer | Accepts the report that has this `version` and `release_id` |
 
 - A rule's `action` is `include` or `exclude`. Its `scope` is `term`, or `branch` for the term and
   everything beneath it. The order of rules doesn't matter, and an exclusion always wins.
 - A cause's `change` is `term_added`, `term_removed`, `link_added` or `link_removed`. A link has its
   `child` and `parent`, and the `action` of the branch that it leads into.
+- A term's `causes` have one link for each parent that it came or went by. The report's `links` has
+  every link that's responsible for any term, in the same form, in order of `child` and then `parent`.
 - A reply with `items` is a page of up to 100. Pass its `next` as `after` for the following one.
 - A refusal has an `error`, and may have a `code` and the `terms` at fault. A write that's repeated
   with the same `Idempotency-Key` header is done once, except that a token is always replaced.
@@ -115,6 +117,8 @@ These are proved for every hierarchy and definition, of each calculation that re
   exclude it. It's the first such link on a path from the term up to a branch that a rule names.
 - Each parent that a term came or went by has a link, and a new or retired term says so. If several
   links changed above one parent, the term is given just one of them.
+- A report's `links` has every link that can be blamed in that way for a term that enters or leaves,
+  and no other, once each and in order of child and then parent.
 - An impact's counts of terms that enter and leave are the sizes of that list's differences, given
   the codes that were worked out for its version.
 

@@ -234,16 +234,10 @@ pub fn compare(earlier: Hierarchy, later: Hierarchy, definition: [Rule]) -> Diff
 
   entering = moves(later, earlier, definition, :entering)
   leaving = moves(earlier, later, definition, :leaving)
-  var links = List<LinkChange>()
-  for move in entering + leaving {
-    for cause in move.causes {
-      if cause is :link_added(link) { links.push(:link_added(link)) }
-      if cause is :link_removed(link) { links.push(:link_removed(link)) }
-    }
-  }
-
-  links.sort_by(change => change.ends())
-  links.dedup()
+  links = in_order(
+    links_only_in(later, earlier, definition, entering, leaving),
+    links_only_in(earlier, later, definition, leaving, entering),
+  )
   Differences { entering, leaving, links }
 }
 
@@ -440,6 +434,291 @@ spec fn has_every_cut(
         any link in links { is_by_parent(here, there, definition, at, parent, link) }
       }
     }
+}
+
+// ## Finding every link responsible
+
+spec fn are_moves(
+  inside: Hierarchy,
+  outside: Hierarchy,
+  definition: [Rule],
+  moved: [Move],
+) -> Bool {
+  every code: Text {
+    moved.any(move => move.code == code)
+      == (is_listed(inside, definition, code) and not is_listed(outside, definition, code))
+  }
+}
+
+// Whether no link is here both for including a term and for excluding one.
+spec fn have_one_action(links: [Link]) -> Bool {
+  every a in links {
+    every b in links {
+      if a.child == b.child and a.parent == b.parent { a.action == b.action }
+    }
+  }
+}
+
+// The responsible links that only `here` has. They include a term that's only listed here, or
+// exclude one that's only listed there.
+fn links_only_in(
+  here: Hierarchy,
+  there: Hierarchy,
+  definition: [Rule],
+  listed_here: [Move],
+  listed_there: [Move],
+) -> List<Link> {
+  proved require are_moves(here, there, definition, listed_here)
+  proved require are_moves(there, here, definition, listed_there)
+  claim every link: Link {
+    result.has(link) == is_responsible(here, there, definition, link)
+  }
+
+  claim have_one_action(result)
+
+  prove every at in 0..here.terms.size {
+    every link: Link {
+      if is_cut(here, there, definition, at, link) {
+        rules.is_in_branch(here, definition, link.action, at)
+      }
+    }
+  } by {
+    cut_is_in_branch(here, there, definition, at, link)
+  }
+
+  blamed(here, there, definition, :include, listed_here)
+    + blamed(here, there, definition, :exclude, listed_there)
+}
+
+spec fn is_blamed(
+  here: Hierarchy,
+  there: Hierarchy,
+  definition: [Rule],
+  moved: [Move],
+  link: Link,
+) -> Bool {
+  any move in moved { is_to_blame(here, there, definition, move.code, link) }
+}
+
+// Returns the links of this action that are to blame for any of the moved terms. It climbs from all
+// of them in one pass, since many terms may be beneath the same many links.
+fn blamed(
+  here: Hierarchy,
+  there: Hierarchy,
+  definition: [Rule],
+  action: Action,
+  moved: [Move],
+) -> List<Link> {
+  claim every link: Link {
+    result.has(link) == (link.action == action and is_blamed(here, there, definition, moved, link))
+  }
+
+  is_covered_there = rules.covered(there, definition, action)
+  var is_reached = List.filled(here.terms.size, false)
+  for index, move in moved {
+    invariant is_reached.size == here.terms.size
+    invariant every at, term in here.terms {
+      is_reached[at]
+        == (moved[..index].any(done => done.code == term.code)
+          and not (there.find(term.code) is some(other) and is_covered_there[other]))
+    }
+
+    if there.find(move.code) is some(other) and is_covered_there[other] { continue }
+    if here.find(move.code) is some(at) { is_reached[at] = true }
+  }
+
+  spec is_start = is_reached
+  is_in_here = rules.in_branches(here, definition, action)
+  var links = List<Link>()
+  for at, term in reverse here.terms {
+    invariant is_reached.size == here.terms.size
+    invariant every each in 0..is_reached.size { is_reached[each] or not is_start[each] }
+    invariant every link in links {
+      link.action == action and is_blamed(here, there, definition, moved, link)
+    }
+
+    invariant every each in 0..is_reached.size {
+      if is_reached[each] { blames_cuts(here, there, definition, action, moved, each) }
+    }
+
+    invariant every done in at..is_reached.size {
+      if is_reached[done] {
+        every parent in here.terms[done].parents {
+          is_followed(here, there, definition, action, is_reached, links, done, parent)
+        }
+      }
+    }
+
+    if not is_reached[at] { continue }
+    for index, parent in term.parents {
+      invariant is_reached.size == here.terms.size and is_reached[at]
+      invariant every each in 0..is_reached.size { is_reached[each] or not is_start[each] }
+      invariant every link in links {
+        link.action == action and is_blamed(here, there, definition, moved, link)
+      }
+
+      invariant every each in 0..is_reached.size {
+        if is_reached[each] { blames_cuts(here, there, definition, action, moved, each) }
+      }
+
+      invariant every done in at + 1..is_reached.size {
+        if is_reached[done] {
+          every above in here.terms[done].parents {
+            is_followed(here, there, definition, action, is_reached, links, done, above)
+          }
+        }
+      }
+
+      invariant every above in term.parents[..index] {
+        is_followed(here, there, definition, action, is_reached, links, at, above)
+      }
+
+      if not is_in_here[parent] { continue }
+      parent_code = here.terms[parent].code
+      if there.has_link(term.code, parent_code) {
+        is_reached[parent] = true
+      } else {
+        link = Link { child: term.code, parent: parent_code, action }
+        prove is_cut(here, there, definition, at, link)
+        links.push(link)
+      }
+    }
+  }
+
+  prove every at in 0..is_reached.size {
+    every link: Link {
+      if is_reached[at] and link.action == action and is_cut(here, there, definition, at, link) {
+        links.has(link)
+      }
+    }
+  } by {
+    cut_is_found(here, there, definition, is_reached, links, at, link)
+  }
+
+  links
+}
+
+// Whether each cut above the term is to blame for one of the moved terms.
+spec fn blames_cuts(
+  here: Hierarchy,
+  there: Hierarchy,
+  definition: [Rule],
+  action: Action,
+  moved: [Move],
+  at: Int,
+) -> Bool {
+  every link: Link {
+    if link.action == action and is_cut(here, there, definition, at, link) {
+      is_blamed(here, there, definition, moved, link)
+    }
+  }
+}
+
+// Whether a link into a branch has been climbed, if both releases have it, and otherwise listed.
+spec fn is_followed(
+  here: Hierarchy,
+  there: Hierarchy,
+  definition: [Rule],
+  action: Action,
+  is_reached: [Bool],
+  links: [Link],
+  at: Int,
+  parent: Int,
+) -> Bool {
+  if not (0 <= parent < at < here.terms.size == is_reached.size) { return false }
+  (child_code, parent_code) = (here.terms[at].code, here.terms[parent].code)
+  if rules.is_in_branch(here, definition, action, parent) {
+    if there.has_link(child_code, parent_code) {
+      is_reached[parent]
+    } else {
+      links.has(Link { child: child_code, parent: parent_code, action })
+    }
+  }
+}
+
+proof fn cut_is_in_branch(
+  here: Hierarchy,
+  there: Hierarchy,
+  definition: [Rule],
+  at: Int,
+  link: Link,
+) {
+  require is_cut(here, there, definition, at, link)
+  claim rules.is_in_branch(here, definition, link.action, at)
+  decreases at
+
+  prove every parent in here.terms[at].parents {
+    if is_cut(here, there, definition, parent, link) {
+      rules.is_in_branch(here, definition, link.action, parent)
+    }
+  } by {
+    cut_is_in_branch(here, there, definition, parent, link)
+  }
+}
+
+proof fn cut_is_found(
+  here: Hierarchy,
+  there: Hierarchy,
+  definition: [Rule],
+  is_reached: [Bool],
+  links: [Link],
+  at: Int,
+  link: Link,
+) {
+  require is_reached.size == here.terms.size
+  require every done in 0..is_reached.size {
+    if is_reached[done] {
+      every parent in here.terms[done].parents {
+        is_followed(here, there, definition, link.action, is_reached, links, done, parent)
+      }
+    }
+  }
+
+  require is_cut(here, there, definition, at, link), is_reached[at]
+  claim links.has(link)
+  decreases at
+
+  prove every parent in here.terms[at].parents {
+    if there.has_link(here.terms[at].code, here.terms[parent].code)
+        and is_cut(here, there, definition, parent, link) {
+      links.has(link)
+    }
+  } by {
+    cut_is_in_branch(here, there, definition, parent, link)
+    cut_is_found(here, there, definition, is_reached, links, parent, link)
+  }
+}
+
+fn in_order(added: [Link], removed: [Link]) -> List<LinkChange> {
+  proved require have_one_action(added), have_one_action(removed)
+  proved require every a in added {
+    every b in removed { a.child != b.child or a.parent != b.parent }
+  }
+
+  claim every link: Link { result.has(:link_added(link)) == added.has(link) }
+  claim every link: Link { result.has(:link_removed(link)) == removed.has(link) }
+  claim are_in_order(result)
+
+  var links = added.map(link => LinkChange.link_added(link))
+    + removed.map(link => LinkChange.link_removed(link))
+  prove every a in links {
+    every b in links {
+      if a.ends() == b.ends() { a == b }
+    }
+  }
+
+  spec unsorted = links
+  links.sort_by(change => change.ends())
+  prove every a in links {
+    every b in links {
+      if a.ends() == b.ends() { a == b }
+    }
+  }
+
+  links.dedup_by(change => change.ends())
+  prove every change in unsorted { links.has(change) }
+  prove every change in links { unsorted.has(change) }
+  links
 }
 
 // ## Counting

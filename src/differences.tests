@@ -68,6 +68,49 @@ test "retiring the top of an excluded branch lets its terms in" {
   expect report("+a* -x*", "a; x a; b x", "a; b a") == ["+b: removed b>x (exclude)"]
 }
 
+fn links_of(definition: Str, earlier: Str, later: Str) -> List<Text> {
+  found =
+    compare(samples.outlined(earlier), samples.outlined(later), samples.definition(definition))
+  found.links.map(change => match change {
+    :link_added(link) => Cause.link_added(link).described()
+    :link_removed(link) => Cause.link_removed(link).described()
+  })
+}
+
+test "both links that a parent lost are responsible, once each for all of its children" {
+  (joined, apart) = ("ARM; LEG; H ARM LEG; X H; Y H", "ARM; LEG; H; X H; Y H")
+  expect report("+ARM* +LEG* -H", joined, apart)
+    == ["-X: removed H>ARM (include)", "-Y: removed H>ARM (include)"]
+  expect links_of("+ARM* +LEG* -H", joined, apart)
+    == ["removed H>ARM (include)", "removed H>LEG (include)"]
+  expect links_of("+ARM* +LEG* -H", apart, joined)
+    == ["added H>ARM (include)", "added H>LEG (include)"]
+}
+
+test "a changed link that moves no term isn't responsible" {
+  (earlier, later) = ("FX; LES; Z; A FX; B FX; X A", "FX; LES; Z LES; A FX; B FX; X B")
+  expect report("+FX* -LES*", earlier, later) == []
+  expect links_of("+FX* -LES*", earlier, later) == []
+}
+
+test "a link above another that changed is responsible only if it moves a term of its own" {
+  expect links_of("+FX* -LES*", "FX; LES; P; X FX", "FX; LES; P LES; X FX P")
+    == ["added X>P (exclude)"]
+  expect links_of("+FX* -LES*", "FX; LES; P FX; X FX", "FX; LES; P FX LES; X FX P")
+    == ["added P>LES (exclude)", "added X>P (exclude)"]
+}
+
+test "the links of new and retired terms are responsible, and are in one order with the rest" {
+  expect links_of("+FX*", "FX; A FX", "FX; B FX")
+    == ["removed A>FX (include)", "added B>FX (include)"]
+  expect links_of("+FX*", "FX; a FX; A1 FX", "FX; A FX; B FX") == [
+    "added A>FX (include)",
+    "removed A1>FX (include)",
+    "added B>FX (include)",
+    "removed a>FX (include)",
+  ]
+}
+
 // Whether only `here` has the link, and it leads from the term to a branch that a rule names.
 fn model_is_cut(here: [Entry], there: [Entry], definition: [Rule], code: Str, link: Link) -> Bool {
   here.any(entry => entry.code == link.child and entry.parents.has(link.parent))

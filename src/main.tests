@@ -663,7 +663,6 @@ test "a report has both links that take a term out, though the term is given one
     to_les = `{"change":"link_added","child":"PATH","parent":"LES","action":"exclude"}`
     to_tum = `{"change":"link_added","child":"PATH","parent":"TUM","action":"exclude"}`
     expect codes_at(report, "leaving") == "X" and report.json_at("leaving.0.causes") == "[{to_les}]"
-    expect report.body.contains(to_tum)
     expect report.json_at("links") == "[{to_les},{to_tum}]"
   })
 }
