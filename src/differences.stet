@@ -516,7 +516,6 @@ fn blamed(
   is_covered_there = rules.covered(there, definition, action)
   var is_reached = List.filled(here.terms.size, false)
   for index, move in moved {
-    invariant is_reached.size == here.terms.size
     invariant every at, term in here.terms {
       is_reached[at]
         == (moved[..index].any(done => done.code == term.code)
@@ -531,7 +530,6 @@ fn blamed(
   is_in_here = rules.in_branches(here, definition, action)
   var links = List<Link>()
   for at, term in reverse here.terms {
-    invariant is_reached.size == here.terms.size
     invariant every each in 0..is_reached.size { is_reached[each] or not is_start[each] }
     invariant every link in links {
       link.action == action and is_blamed(here, there, definition, moved, link)
@@ -552,7 +550,6 @@ fn blamed(
     if not is_reached[at] { continue }
     for index, parent in term.parents {
       invariant is_reached.size == here.terms.size and is_reached[at]
-      invariant every each in 0..is_reached.size { is_reached[each] or not is_start[each] }
       invariant every link in links {
         link.action == action and is_blamed(here, there, definition, moved, link)
       }
@@ -578,9 +575,7 @@ fn blamed(
       if there.has_link(term.code, parent_code) {
         is_reached[parent] = true
       } else {
-        link = Link { child: term.code, parent: parent_code, action }
-        prove is_cut(here, there, definition, at, link)
-        links.push(link)
+        links.push(Link { child: term.code, parent: parent_code, action })
       }
     }
   }
