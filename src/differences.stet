@@ -182,7 +182,7 @@ pub spec fn are_in_order(links: [LinkChange]) -> Bool {
   }
 }
 
-fn LinkChange.ends(self) -> (Str, Str) {
+spec fn LinkChange.ends(self) -> (Str, Str) {
   match self {
     :link_added(link) | :link_removed(link) => (link.child, link.parent)
   }
@@ -450,7 +450,7 @@ spec fn are_moves(
   }
 }
 
-// Whether no link is here both for including a term and for excluding one.
+// Whether links that have the same child and parent also have the same action.
 spec fn have_one_action(links: [Link]) -> Bool {
   every a in links {
     every b in links {
@@ -684,6 +684,13 @@ proof fn cut_is_found(
   }
 }
 
+fn LinkChange.sort_key(self) -> (Str, Str) {
+  match self {
+    :link_added(link) | :link_removed(link) => (link.child, link.parent)
+  }
+}
+
+// Merges the links, and drops any repeats.
 fn in_order(added: [Link], removed: [Link]) -> List<LinkChange> {
   proved require have_one_action(added), have_one_action(removed)
   proved require every a in added {
@@ -698,19 +705,23 @@ fn in_order(added: [Link], removed: [Link]) -> List<LinkChange> {
     + removed.map(link => LinkChange.link_removed(link))
   prove every a in links {
     every b in links {
-      if a.ends() == b.ends() { a == b }
+      if a.sort_key() == b.sort_key() { a == b }
     }
   }
 
   spec unsorted = links
-  links.sort_by(change => change.ends())
+  links.sort_by(change => change.sort_key())
   prove every a in links {
     every b in links {
-      if a.ends() == b.ends() { a == b }
+      if a.sort_key() == b.sort_key() { a == b }
     }
   }
 
-  links.dedup_by(change => change.ends())
+  links.dedup_by(change => change.sort_key())
+  prove every i in 0..links.size {
+    every j in 0..i { links[j].sort_key() < links[i].sort_key() }
+  }
+
   prove every change in unsorted { links.has(change) }
   prove every change in links { unsorted.has(change) }
   links
@@ -745,6 +756,8 @@ pub proof fn counts_match_report(
 
   report = compare(earlier, later, definition)
   listed = rules.members(later, definition).map(member => "{member.code}")
+
+  prove listed.all_distinct(code => code)
 
   // These pair up the terms that leave, those that enter, and those that stay.
   same_size(

@@ -190,7 +190,7 @@ fn corrected(entries: [Entry], links: [LinkChange]) -> List<Entry> {
   entries.map(entry => Entry {
     ..entry,
     parents: entry.parents.filter(
-      parent => links.all(link => link.ends() != (entry.code[..], parent[..]))
+      parent => links.all(link => link.sort_key() != (entry.code[..], parent[..]))
     ),
   })
 }
