@@ -1,7 +1,9 @@
 # Notes
 
 ## Open questions
-None.
+- Should a very long report be streamed? `links` can double a reply, so one of over a gigabyte may
+  need a larger server than it would without them. Streaming would prevent that, but a slow reader
+  would then keep their turn, and hold up other work on large releases.
 
 ## Rules that must always hold
 1. A list has every term that its rules include and don't exclude, and no other.

@@ -28,6 +28,8 @@ set. With 4 GB and releases of a million terms, that's one load at a time, and o
   requests about large releases delays everyone's work on large releases, even approvals.
 - Large bodies may take a quarter of the server's memory together, which with 4 GB is about ten
   releases of a million terms. One that finds no room for 30 s gets 503, and has to be sent again.
+- A report is built in memory, and gets 507 if it doesn't fit. 4 GB is enough to replace a million
+  terms with short codes. With the longest codes a reply can have 2.6 GB, and takes a server of 6 GB.
 
 ## An example
 This uses curl and python3, on a new database.
@@ -144,6 +146,8 @@ No proof sees what a SQL statement does, so the rest is only tested:
   release and rules to those calculations, and save or send their answers. Generated histories of
   loads, edits, approvals and acceptances are compared with a model after every step.
 - That a release is refused for a cycle only if it has one, and which rules a report calls idle.
+- That a report's time and memory go by the size of its releases, even if many terms are beneath
+  the same many changed links.
 - That a condensed definition is short: never longer than the list, the shortest on small trees,
   and no longer than an author's own for one branch less some kinds, with or without its headings.
 - That a version gives the terms that were approved, in order of code, with its own release's names.
@@ -163,8 +167,10 @@ No proof sees what a SQL statement does, so the rest is only tested:
   Turns go by an estimate of that memory, which is too low for very long names or definitions.
 
 `slow/largest.sh` runs releases of a million terms. On four cores, one loads in about 20 s, and the
-other requests take 2 to 9 s, since each reads the releases that it needs. A report that replaces
-all of those terms took 11 s and 2.4 GB.
+other requests take 2 to 9 s, since each reads the releases that it needs.
+
+`slow/largest_reports.sh` replaces every term, so that a report has 4 million `links`. That takes
+about 10 s, and 2.1 GB if the codes are short.
 
 `slow/busy_day.sh` times large loads beside approvals, acceptances and small loads. They take about
 as long as they do alone.

@@ -48,23 +48,41 @@ def load(token, label, release):
     return call(token, "/vocabularies/1/releases", {"label": label, "terms": terms})["id"]
 
 
-def expand(release, rules):
+def reached(starts, neighbors):
+    found, waiting = set(), list(starts)
+    while waiting:
+        term = waiting.pop()
+        if term not in found:
+            found.add(term)
+            waiting += neighbors(term)
+    return found
+
+
+def covered(release, rules, action):
     children = {}
     for child, parents in release.items():
         for parent in parents:
             children.setdefault(parent, []).append(child)
 
-    def covered(action):
-        own = [r for r in rules if r["action"] == action and r["code"] in release]
-        found, waiting = set(), [r["code"] for r in own if r["scope"] == "branch"]
-        while waiting:
-            term = waiting.pop()
-            if term not in found:
-                found.add(term)
-                waiting += children.get(term, [])
-        return found | {r["code"] for r in own}
+    own = [r for r in rules if r["action"] == action and r["code"] in release]
+    tops = [r["code"] for r in own if r["scope"] == "branch"]
+    return reached(tops, lambda term: children.get(term, [])) | {r["code"] for r in own}
 
-    return covered("include") - covered("exclude")
+
+def expand(release, rules):
+    return covered(release, rules, "include") - covered(release, rules, "exclude")
+
+
+def responsible_links(earlier, later, rules, moved):
+    links = []
+    for change, here, there in [("link_added", later, earlier), ("link_removed", earlier, later)]:
+        for action in ["include", "exclude"]:
+            in_branches = covered(here, [r for r in rules if r["scope"] == "branch"], action)
+            starts = (moved & here.keys()) - covered(there, rules, action)
+            for child in reached(starts, lambda term: here[term] & there.get(term, set())):
+                for parent in (here[child] - there.get(child, set())) & in_branches:
+                    links.append({"change": change, "child": child, "parent": parent, "action": action})
+    return sorted(links, key=lambda link: (link["child"], link["parent"]))
 
 
 def codes(terms):
@@ -78,9 +96,10 @@ def check_condense(token, release_id, release, picked, most_rules):
     return rules
 
 
-def check_report(report, earlier, later, before, after):
+def check_report(report, rules, earlier, later, before, after):
     assert codes(report["entering"]) == sorted(after - before)
     assert codes(report["leaving"]) == sorted(before - after)
+    assert report["links"] == responsible_links(earlier, later, rules, before ^ after)
     for move in report["entering"] + report["leaving"]:
         assert move["causes"]
         for cause in move["causes"]:
@@ -99,7 +118,7 @@ def check_list(author, reviewer, name, rules, earlier, later):
     call(reviewer, f"{path}/approve", {"revision": 1})
     [impact] = call(reviewer, "/releases/2/impact")["items"]
     assert (impact["entering_count"], impact["leaving_count"]) == (len(after - before), len(before - after))
-    check_report(call(reviewer, f"{path}/differences/2"), earlier, later, before, after)
+    check_report(call(reviewer, f"{path}/differences/2"), rules, earlier, later, before, after)
     assert codes(call(author, f"{path}/approved")["terms"]) == sorted(before)
     call(reviewer, f"{path}/accept", {"version": 1, "release_id": 2})
     assert codes(call(author, f"{path}/approved")["terms"]) == sorted(after)
