@@ -1,17 +1,17 @@
 # Notes
 
 ## Open questions
-- Should a very long report be streamed? `links` can double a reply, so one of over a gigabyte may
-  need a larger server than it would without them. Streaming would prevent that, but a slow reader
-  would then keep their turn, and hold up other work on large releases.
+None.
 
 ## Rules that must always hold
 1. A list has every term that its rules include and don't exclude, and no other.
 2. An excluded term stays out, even when another parent leads to it.
 3. A condensed definition expands to exactly the codes that were picked.
 4. A reviewer is shown every term that a new release brings in or takes out. Every changed link
-   that's responsible is in the report's `links`, and no other link is.
-5. An approved list never changes until a reviewer accepts the new release's differences.
+   that's responsible is in the report's `links`, and no other link is. An amendment's `links` are
+   for just the terms that both it and the release alone would move.
+5. An approved list never changes until a reviewer accepts the new release's differences, as they
+   are or by approving an amendment.
 6. A reviewer approves exactly what they were shown, even if someone else acts at the same time.
 7. A release is loaded whole or not at all, and never changes afterward.
 8. An approved list can be read promptly from the moment that a reviewer approves or accepts it,
@@ -23,15 +23,32 @@
 11. The order of a vocabulary's releases never changes once it's been seen.
 12. Once an account's token has been replaced, or `ADMIN_TOKEN` changed for account 1, no earlier
     token signs in as that account.
+13. Approving an amendment changes the list by exactly the `entering` and `leaving` that its report
+    showed, whoever else acts at the same time.
+14. An amendment that isn't approved changes no list, and every earlier version keeps its terms,
+    names and rules.
+15. A list has at most one open amendment. An amendment is never edited, it's closed only once, and
+    its report stays the same for good.
 
 ## Other rules
 - An exclusion wins even over a rule that includes the term by name.
 - An approved list's rules are never edited in place. If a release's differences are unwanted, the
-  list stays on its release, and an author drafts a new list.
+  list stays on its release, or an author proposes an amendment for the new one.
+- A version has the rules of the last amendment that was approved up to it, or else the draft's.
+  Reports, impacts and acceptances use the rules in force. The draft stays as first approved.
+- A proposal is refused wherever accepting its version and release would be. A wrong version or
+  release is reported before `amendment_open`, and that before `unknown_code`.
+- An amendment may keep a rule whose code its release lacks, if the version in force has that rule.
+  It may also have no rules, or the same ones. Its rules are kept in the order sent, with any repeats.
+- An open amendment holds up acceptances of every release, and not just its own. So it's in the
+  list's impact row for each, whose counts are still those of the rules in force.
+- In an amendment's report, a term that leaves has its name in the version that's amended, even if
+  it's a rule that takes it out.
 - An account keeps its one role, so a list's author can't review it. An admin only manages accounts.
   To shut someone out, replace their token. That also refuses any write of theirs that's still being
   sent or is waiting its turn, but one whose transaction has begun may finish.
-- Everyone who is signed in may read every vocabulary and list. Any author may edit any draft.
+- Everyone who is signed in may read every vocabulary and list. Any author may edit any draft, and
+  propose or withdraw an amendment to any list.
 - Vocabularies and lists have unique names, and a vocabulary's releases have unique labels.
 - A release is later than another if it was loaded later, whatever their labels say. A list may skip
   releases, but can't go back or move to another vocabulary. A release can't be deleted.
@@ -63,7 +80,7 @@
 - A report doesn't blame a new link to an included branch if the term was included anyway, nor the
   loss of one if it still is.
 - A list stays on its release until a reviewer accepts another, even if no term would move. A
-  release's differences are accepted all together.
+  release's differences are accepted all together, unless an amendment changes them.
 - A condensed definition is exact on the release that it was made for. It should be short, but
   needn't be the shortest possible. A term is written as a branch only if that saves rules. On a
   very deep or tangled hierarchy, the search for branches stops after a fixed amount of work, and

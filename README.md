@@ -28,8 +28,9 @@ set. With 4 GB and releases of a million terms, that's one load at a time, and o
   requests about large releases delays everyone's work on large releases, even approvals.
 - Large bodies may take a quarter of the server's memory together, which with 4 GB is about ten
   releases of a million terms. One that finds no room for 30 s gets 503, and has to be sent again.
-- A report is built in memory, and gets 507 if it doesn't fit. 4 GB is enough to replace a million
-  terms with short codes. With the longest codes a reply can have 2.6 GB, and takes a server of 6 GB.
+- A report isn't streamed. It's built in memory, and gets 507 if it doesn't fit. 4 GB is enough to
+  replace a million terms with short codes. With the longest codes a reply can have 2.6 GB, and takes
+  a server of 6 GB.
 
 ## An example
 This uses curl and python3, on a new database.
