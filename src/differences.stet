@@ -234,18 +234,15 @@ pub fn compare(earlier: Hierarchy, later: Hierarchy, definition: [Rule]) -> Diff
 
   entering = moves(later, earlier, definition, :entering)
   leaving = moves(earlier, later, definition, :leaving)
-  links = in_order(
-    links_only_in(later, earlier, definition, entering, leaving),
-    links_only_in(earlier, later, definition, leaving, entering),
-  )
+  links = links_for(earlier, later, definition, entering, leaving)
   Differences { entering, leaving, links }
 }
 
-type Way = entering | leaving
+pub type Way = entering | leaving
 
 // The terms that are listed in `inside` and not in `outside`. Such a term is missing from
 // `outside`, or has no path to an included branch there, or has one to an excluded branch.
-fn moves(inside: Hierarchy, outside: Hierarchy, definition: [Rule], way: Way) -> List<Move> {
+pub fn moves(inside: Hierarchy, outside: Hierarchy, definition: [Rule], way: Way) -> List<Move> {
   claim every code: Text {
     result.any(move => move.code == code)
       == (is_listed(inside, definition, code) and not is_listed(outside, definition, code))
@@ -438,15 +435,44 @@ spec fn has_every_cut(
 
 // ## Finding every link responsible
 
+// Returns the links that are responsible for these terms, which needn't be all of those that move.
+pub fn links_for(
+  earlier: Hierarchy,
+  later: Hierarchy,
+  definition: [Rule],
+  entering: [Move],
+  leaving: [Move],
+) -> List<LinkChange> {
+  proved require are_moves(later, earlier, definition, entering)
+  proved require are_moves(earlier, later, definition, leaving)
+  claim every link: Link {
+    result.has(:link_added(link))
+      == (is_blamed(later, earlier, definition, entering, link)
+        or is_blamed(later, earlier, definition, leaving, link))
+  }
+
+  claim every link: Link {
+    result.has(:link_removed(link))
+      == (is_blamed(earlier, later, definition, entering, link)
+        or is_blamed(earlier, later, definition, leaving, link))
+  }
+
+  claim are_in_order(result)
+
+  in_order(
+    links_only_in(later, earlier, definition, entering, leaving),
+    links_only_in(earlier, later, definition, leaving, entering),
+  )
+}
+
 spec fn are_moves(
   inside: Hierarchy,
   outside: Hierarchy,
   definition: [Rule],
   moved: [Move],
 ) -> Bool {
-  every code: Text {
-    moved.any(move => move.code == code)
-      == (is_listed(inside, definition, code) and not is_listed(outside, definition, code))
+  every move in moved {
+    is_listed(inside, definition, move.code) and not is_listed(outside, definition, move.code)
   }
 }
 
@@ -471,7 +497,9 @@ fn links_only_in(
   proved require are_moves(here, there, definition, listed_here)
   proved require are_moves(there, here, definition, listed_there)
   claim every link: Link {
-    result.has(link) == is_responsible(here, there, definition, link)
+    result.has(link)
+      == (is_blamed(here, there, definition, listed_here, link)
+        or is_blamed(here, there, definition, listed_there, link))
   }
 
   claim have_one_action(result)

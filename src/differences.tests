@@ -111,6 +111,15 @@ test "the links of new and retired terms are responsible, and are in one order w
   ]
 }
 
+test "the links for some of the terms leave out those that only move others" {
+  earlier = samples.outlined("FX; P; A P; B; C FX")
+  later = samples.outlined("FX; P FX; A P; B FX; C")
+  definition = samples.definition("+FX*")
+  only_a = moves(later, earlier, definition, :entering).filter(move => move.code == "A")
+  expect links_for(earlier, later, definition, only_a, [])
+    == [:link_added(Link { child: "P", parent: "FX", action: :include })]
+}
+
 // Whether only `here` has the link, and it leads from the term to a branch that a rule names.
 fn model_is_cut(here: [Entry], there: [Entry], definition: [Rule], code: Str, link: Link) -> Bool {
   here.any(entry => entry.code == link.child and entry.parents.has(link.parent))
