@@ -156,3 +156,44 @@ proof fn covers_path(release: Hierarchy, rule: Rule, path: [Size], step: Int) {
 
   if step > 0 { covers_path(release, rule, path, step - 1) }
 }
+
+// ## Comparing definitions
+
+fn Rule.sort_key(self) -> (Str, Str, Str) { (@code[..], @action.name, @scope.name) }
+
+// The rules that `other` lacks, once each and in order of code, then action, then scope.
+pub fn only_in(own: [Rule], other: [Rule]) -> List<Rule> {
+  in_other = Set.of(other)
+  var found = own.filter(rule => not in_other.has(rule))
+  found.sort_by(rule => rule.sort_key())
+  found.dedup()
+  found
+}
+
+// For each term, the index of the first rule of this action and scope that names it, or else
+// `rules.size`.
+fn first_naming(release: Hierarchy, rules: [Rule], action: Action, scope: Scope) -> List<Size> {
+  var first: List<Size> = List.filled(release.terms.size, rules.size)
+  for index, rule in reverse rules {
+    if rule.action == action and rule.scope == scope and release.find(rule.code) is some(at) {
+      first[at] = index
+    }
+  }
+
+  first
+}
+
+// For each term, the index of the first rule of this action that covers it, or else `rules.size`.
+// It carries one index down each link, since many terms may be beneath the same many rules.
+pub fn first_covering(release: Hierarchy, rules: [Rule], action: Action) -> List<Size> {
+  by_top = first_naming(release, rules, action, :branch)
+  var by_branch = List<Size>()
+  for at, term in release.terms {
+    var first = by_top[at]
+    for parent in term.parents { first = min(first, by_branch[parent]) }
+    by_branch.push(first)
+  }
+
+  by_name = first_naming(release, rules, action, :term)
+  List.filled_by(release.terms.size, at => min(by_branch[at], by_name[at]))
+}

@@ -25,3 +25,23 @@ test "expanding agrees with the model" (drawn: DrawnRelease, drawn_rules: List<D
   release = Hierarchy.of(entries)
   expect samples.flagged(release, expand(release, rules)) == samples.model_expand(entries, rules)
 }
+
+test "the rules that only one definition has are in order of code, action and scope" {
+  own = samples.definition("+b +a +b* -b +B -b* +a +c* +a1")
+  expect only_in(own, samples.definition("+c* -a +a*"))
+    == samples.definition("+B +a +a1 -b* -b +b* +b")
+}
+
+test "the first rule that covers each term agrees with the model" (
+  drawn: DrawnRelease,
+  drawn_rules: List<DrawnRule>,
+  action: Action,
+) {
+  (entries, rules) = (drawn.entries(), drawn_rules.map(each => each.rule()))
+  release = Hierarchy.of(entries)
+  expect first_covering(release, rules, action) == release.terms.map(term => {
+    rules.find_where(
+      rule => rule.action == action and samples.model_covers(entries, rule, term.code)
+    ) else rules.size
+  })
+}
