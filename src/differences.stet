@@ -9,7 +9,15 @@ import ./rules { Action, Rule, is_listed }
 // excludes, and `action` says which.
 pub data Link { child: Str, parent: Str, action: Action }
 
-pub type Cause = link_added(Link) | link_removed(Link) | term_added | term_removed
+// Only an amendment's report has rules among its causes.
+pub type Cause =
+  | link_added(Link)
+  | link_removed(Link)
+  | term_added
+  | term_removed
+  | rule_added(Rule)
+  | rule_removed(Rule)
+
 pub type LinkChange = link_added(Link) | link_removed(Link)
 
 // A term that enters a list, or leaves it.
@@ -81,7 +89,7 @@ pub spec fn brings_in(
     :link_removed(link) =>
       link.action == :exclude and is_to_blame(earlier, later, definition, code, link)
     :term_added => earlier.find(code) is none and later.find(code) is not none
-    :term_removed => false
+    :term_removed | :rule_added(_) | :rule_removed(_) => false
   }
 }
 
@@ -98,7 +106,7 @@ pub spec fn takes_out(
       link.action == :exclude and is_to_blame(later, earlier, definition, code, link)
     :link_removed(link) =>
       link.action == :include and is_to_blame(earlier, later, definition, code, link)
-    :term_added => false
+    :term_added | :rule_added(_) | :rule_removed(_) => false
     :term_removed => earlier.find(code) is not none and later.find(code) is none
   }
 }
@@ -443,6 +451,7 @@ pub fn links_for(
   entering: [Move],
   leaving: [Move],
 ) -> List<LinkChange> {
+  from earlier, later
   proved require are_moves(later, earlier, definition, entering)
   proved require are_moves(earlier, later, definition, leaving)
   claim every link: Link {
@@ -494,6 +503,7 @@ fn links_only_in(
   listed_here: [Move],
   listed_there: [Move],
 ) -> List<Link> {
+  from here
   proved require are_moves(here, there, definition, listed_here)
   proved require are_moves(there, here, definition, listed_there)
   claim every link: Link {
@@ -537,6 +547,7 @@ fn blamed(
   action: Action,
   moved: [Move],
 ) -> List<Link> {
+  from here
   claim every link: Link {
     result.has(link) == (link.action == action and is_blamed(here, there, definition, moved, link))
   }

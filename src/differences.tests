@@ -2,24 +2,11 @@ import json
 import ./hierarchy { Entry }
 import ./samples { DrawnRelease, DrawnRule }
 
-fn Cause.described(self) -> Text {
-  match self {
-    :link_added(link) => "added {link.child}>{link.parent} ({link.action})"
-    :link_removed(link) => "removed {link.child}>{link.parent} ({link.action})"
-    :term_added => "new"
-    :term_removed => "retired"
-  }
-}
-
-fn Move.described(self) -> Text {
-  "{@code}: {@causes.map(cause => cause.described()).join(", ")}"
-}
-
 fn report(definition: Str, earlier: Str, later: Str) -> List<Text> {
   found =
     compare(samples.outlined(earlier), samples.outlined(later), samples.definition(definition))
-  found.entering.map(move => "+{move.described()}")
-    + found.leaving.map(move => "-{move.described()}")
+  found.entering.map(move => "+{samples.described(move)}")
+    + found.leaving.map(move => "-{samples.described(move)}")
 }
 
 test "a branch that moves brings its terms along, and each is blamed on the one link" {
@@ -71,10 +58,7 @@ test "retiring the top of an excluded branch lets its terms in" {
 fn links_of(definition: Str, earlier: Str, later: Str) -> List<Text> {
   found =
     compare(samples.outlined(earlier), samples.outlined(later), samples.definition(definition))
-  found.links.map(change => match change {
-    :link_added(link) => Cause.link_added(link).described()
-    :link_removed(link) => Cause.link_removed(link).described()
-  })
+  found.links.map(change => samples.described_link(change))
 }
 
 test "both links that a parent lost are responsible, once each for all of its children" {
@@ -145,6 +129,7 @@ fn expect_moves(moves: [Move], inside: [Entry], outside: [Entry], definition: [R
           link.action == :include and model_is_cut(inside, outside, definition, move.code, link)
         :link_added(link) | :link_removed(link) =>
           link.action == :exclude and model_is_cut(outside, inside, definition, move.code, link)
+        :rule_added(_) | :rule_removed(_) => false
       }
     }
   }

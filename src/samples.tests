@@ -1,5 +1,6 @@
 // Hierarchies, definitions and a model of expansion, for the tests of several modules.
 import json { Json }
+import ./differences { Cause, LinkChange, Move }
 import ./hierarchy { Code, Entry, Hierarchy }
 import ./rules { Action, Rule, Scope }
 
@@ -50,6 +51,28 @@ pub fn flagged(release: Hierarchy, flags: [Bool]) -> List<Text> {
   }
 
   codes.sorted()
+}
+
+fn described_cause(cause: Cause) -> Text {
+  match cause {
+    :link_added(link) => "added {link.child}>{link.parent} ({link.action})"
+    :link_removed(link) => "removed {link.child}>{link.parent} ({link.action})"
+    :term_added => "new"
+    :term_removed => "retired"
+    :rule_added(rule) => "added {written([rule])}"
+    :rule_removed(rule) => "removed {written([rule])}"
+  }
+}
+
+pub fn described(move: Move) -> Text {
+  "{move.code}: {move.causes.map(cause => described_cause(cause)).join(", ")}"
+}
+
+pub fn described_link(change: LinkChange) -> Text {
+  match change {
+    :link_added(link) => described_cause(:link_added(link))
+    :link_removed(link) => described_cause(:link_removed(link))
+  }
 }
 
 // ## Generated samples
@@ -122,17 +145,17 @@ fn model_paths(entries: [Entry], code: Str, top: Str) -> List<List<(Text, Text)>
   paths
 }
 
-// The links that only `here` has, and that are responsible for a term entering or leaving.
+// The links that only `here` has, and that are responsible for moving one of these terms.
 fn model_links_of(
   here: [Entry],
   there: [Entry],
   definition: [Rule],
+  moved: [Text],
   change: Str,
 ) -> List<ModelLink> {
-  (listed_here, listed_there) = (model_expand(here, definition), model_expand(there, definition))
   var links = List<ModelLink>()
   for term in here {
-    if listed_here.has(term.code) == listed_there.has(term.code) { continue }
+    if not moved.has(term.code) { continue }
     for rule in definition.filter(each => each.scope == :branch) {
       if definition.any(
         other => other.action == rule.action and model_covers(there, other, term.code)
@@ -153,8 +176,19 @@ fn model_links_of(
   links
 }
 
-pub fn model_links(earlier: [Entry], later: [Entry], definition: [Rule]) -> List<ModelLink> {
-  added = model_links_of(later, earlier, definition, "link_added")
-  removed = model_links_of(earlier, later, definition, "link_removed")
+pub fn model_links_for(
+  earlier: [Entry],
+  later: [Entry],
+  definition: [Rule],
+  moved: [Text],
+) -> List<ModelLink> {
+  added = model_links_of(later, earlier, definition, moved, "link_added")
+  removed = model_links_of(earlier, later, definition, moved, "link_removed")
   (added + removed).sorted_by(link => (link.child[..], link.parent[..]))
+}
+
+pub fn model_links(earlier: [Entry], later: [Entry], definition: [Rule]) -> List<ModelLink> {
+  (before, after) = (model_expand(earlier, definition), model_expand(later, definition))
+  moved = (before + after).filter(code => before.has(code) != after.has(code))
+  model_links_for(earlier, later, definition, moved)
 }
