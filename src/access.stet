@@ -161,6 +161,15 @@ pub fn versions() -> sql.Rows<Versions> { Versions.rows().read_only() }
 
 pub fn writable_versions(_: Reviewer) -> sql.Writable<Versions, sql.Everyone> { Versions.rows() }
 
+pub type Amendments {}
+Amendments is tables.Shared { name = "amendment" }
+
+pub fn amendments() -> sql.Rows<Amendments> { Amendments.rows().read_only() }
+
+pub fn amendments_for_author(_: Author) -> sql.Writable<Amendments, sql.Everyone> {
+  Amendments.rows()
+}
+
 // ## Locks
 // Each of these waits for whoever has the same lock, on any copy of the server, and keeps it until
 // the commit. Take it before reading what it guards, and take a list's before a name's.
@@ -170,7 +179,8 @@ pub fn lock_vocabulary(edit tx: Tx, id: Int) {
   _ = error.found(tx.one<Int>("select id from {Vocabularies.rows()} where id = {id} for update"))
 }
 
-// Guards a list's draft and its versions. Returns its revision, and fails if there's no such list.
+// Guards a list's draft, versions and amendments. Returns its revision, and fails if there's no
+// such list.
 pub fn lock_list(edit tx: Tx, id: Int) -> Int {
   error.found(tx.one<Int>("select revision from {Lists.rows()} where id = {id} for update"))
 }

@@ -155,5 +155,33 @@ pub Migrations is db.Schema {
     ).ignorable(),
     db.step("end_first_admin_token", "update account set token_hash = null where id = 1")
       .ignorable(),
+    // An older build would give every version the draft's rules, and overlook an open amendment.
+    db.step(
+      "create_amendment",
+      """
+        create table amendment (
+          id bigserial primary key,
+          list_id bigint not null,
+          version bigint not null,
+          release_id bigint not null references release,
+          definition jsonb not null,
+          reason text not null,
+          author_id bigint not null references account,
+          status text not null default 'open',
+          closed_by bigint references account,
+          note text,
+          foreign key (list_id, version) references list_version,
+          constraint closed_by_someone check ((status = 'open') = (closed_by is null)),
+          constraint rejected_with_note check ((status = 'rejected') = (note is not null)));
+        create index amendment_by_list on amendment (list_id, id);
+        create unique index one_open_amendment on amendment (list_id) where status = 'open'
+        """,
+    ).block_rollback(),
+    db_rules.on_delete("amendment_is_kept", "amendment", "false"),
+    db_rules.on_insert(
+      "version_waits_for_amendment",
+      "list_version",
+      "not exists (select 1 from amendment where list_id = new.list_id and status = 'open')",
+    ),
   ]
 }

@@ -22,6 +22,10 @@ pub fn find(id: Int) -> CodeList {
   error.found(db.one<CodeList>("select * from {access.lists()} where id = {id}"))
 }
 
+pub fn check_exists(edit tx: db.Tx, id: Int) {
+  _ = error.found(tx.one<Int>("select id from {access.lists()} where id = {id}"))
+}
+
 // Fails unless the list exists, and has never been approved. Returns its revision.
 pub fn check_unapproved(edit tx: db.Tx, id: Int) -> Int {
   revision = access.lock_list(edit tx, id)

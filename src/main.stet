@@ -11,6 +11,7 @@ import server/db { Db, Tx }
 import server/http
 import ./access { Credential, Role }
 import ./accounts
+import ./amendments
 import ./api
 import ./database
 import ./definitions
@@ -38,6 +39,8 @@ claim before access.writable_lists(_) inside db.change {
   access.lock_list returned _ or access.lock_list_name returned _
 }
 
+claim before access.amendments_for_author(_) inside db.change { access.lock_list returned _ }
+
 claim before access.writable_releases(_) inside db.change { access.lock_vocabulary returned _ }
 
 claim never uses access.writable_versions except [versions.save]
@@ -55,6 +58,7 @@ fn add_routes(edit router: http.Router<Credential>) {
   drafts.add_routes(edit router)
   versions.add_routes(edit router)
   upgrades.add_routes(edit router)
+  amendments.add_routes(edit router)
   router.health("/healthz", () => true)
 }
 

@@ -788,6 +788,156 @@ test "a release's impact has every approved list that has yet to accept it" {
   })
 }
 
+// ## Amendments
+
+const old_rules: Str = "+FX* -LES* +OLD"
+const new_rules: Str = "+FX* -LES* +NEW -DENT"
+const second_outline: Str = "FX; LES; NEW; HIP FX; RIB FX; DENT FX; TOE FX"
+
+// Approves a list of FX, HIP, OLD and RIB on release 1, and loads release 2. Returns the list's
+// path.
+fn Team.publish_fractures(self, later: Str = second_outline) -> Text {
+  list = @publish("Fractures", @load("2026", "FX; LES; OLD; HIP FX; RIB FX"), old_rules)
+  expect @load("2027", later) == 2
+  list
+}
+
+fn proposal(version: Int, release: Int, definition: [Rule], reason: Str = "A reason") -> Text {
+  json.object()
+    .put("version", version)
+    .put("release_id", release)
+    .put("rules", definition)
+    .put("reason", reason)
+    .finish()
+}
+
+fn Team.try_propose(self, list: Str, definition: Str, version: Int = 1, release: Int = 2) -> Reply {
+  @author.post("{list}/amendments", proposal(version, release, samples.definition(definition)))
+}
+
+// Returns the amendment's path.
+fn Team.propose(self, list: Str, definition: Str, version: Int = 1, release: Int = 2) -> Text {
+  reply = @try_propose(list, definition, version, release)
+  expect reply.status() == 201
+  "/amendments/{reply.int_at("id")}"
+}
+
+// The status of each of a list's amendments, as in "withdrawn open".
+fn Team.statuses(self, list: Str) -> Text {
+  page = @reviewer.get("{list}/amendments")
+  List.filled_by(page.int_at("items.size"), at => page.text_at("items.{at}.status")).join(" ")
+}
+
+test "an author proposes an amendment, which changes no list" {
+  with_server(() => {
+    team = Team()
+    list = team.publish_fractures()
+    approved = team.author.get("{list}/approved").body
+    expect team.statuses(list) == "" and team.statuses(team.draft("Draft", 1, "+FX")) == ""
+    expect team.author.get("/lists/9/amendments").status() == 404
+
+    _ = team.propose(list, new_rules)
+    expect add_account(:reader).get("{list}/amendments").json_at("items.0")
+      == `{"id":1,"list_id":1,"version":1,"release_id":2,"reason":"A reason","author_id":3,"status":"open"}`
+    expect team.author.get("{list}/approved").body == approved
+  })
+}
+
+test "a proposal is refused wherever an acceptance would be, and for its reason or a new rule" {
+  with_server(() => {
+    team = Team()
+    list = team.publish_fractures()
+    expect team.terminologist.post("/vocabularies", `{"name":"Other"}`).status() == 201
+    foreign = team.try_load("2028", second_outline, vocabulary: 2).int_at("id")
+    draft = team.draft("Draft", 1, "+FX")
+    before = every_row()
+
+    expect refusal(team.try_propose(list, new_rules, version: 2)) == "409 stale_version"
+    expect refusal(team.try_propose(list, new_rules, release: 1)) == "409 not_later"
+    expect refusal(team.try_propose(list, new_rules, release: foreign)) == "409 not_later"
+    expect refusal(team.try_propose(list, new_rules, release: 9)) == "422 unknown_release"
+    expect refusal(team.try_propose(draft, new_rules)) == "409 not_approved"
+    expect team.try_propose("/lists/9", new_rules).status() == 404
+    expect team.reviewer.post("{list}/amendments", proposal(1, 2, [])).status() == 403
+    for reason in ["", "é".repeat(2001)] {
+      expect team.author.post("{list}/amendments", proposal(1, 2, [], reason)).status() == 400
+    }
+
+    for definition in ["+OLD*", "-OLD", "{old_rules} +OLD*"] {
+      reply = team.try_propose(list, definition)
+      expect refusal(reply) == "422 unknown_code" and reply.json_at("terms") == `["OLD"]`
+    }
+
+    expect every_row() == before
+    longest = proposal(1, 2, samples.definition("{old_rules} +NEW"), "é".repeat(2000))
+    expect team.author.post("{list}/amendments", longest).status() == 201
+  })
+}
+
+test "an open amendment holds up its own list on every release, and is in its impact rows" {
+  with_server(() => {
+    team = Team()
+    list = team.publish_fractures()
+    other = team.publish("Other", 1, "+LES")
+    third = team.load("2028", second_outline)
+    _ = team.propose(list, new_rules)
+    for release in [2, third] {
+      expect refusal(team.try_propose(list, "+FX", release: release)) == "409 amendment_open"
+      expect refusal(team.try_propose(list, "+mistyped", release: release)) == "409 amendment_open"
+      expect refusal(accept(team.reviewer, list, 1, release)) == "409 amendment_open"
+
+      impact = team.reviewer.get("/releases/{release}/impact")
+      expect impacts(impact) == ["Fractures +2 -1", "Other +0 -0"]
+      expect impact.int_at("items.0.idle_rule_count") == 1
+      expect impact.int_at("items.0.amendment_id") == 1
+      expect not impact.json_at("items.1").contains("amendment_id")
+    }
+
+    expect accept(team.reviewer, other, 1, 2).status() == 201
+  })
+}
+
+test "of a proposal and an acceptance at once, or two proposals, exactly one succeeds" {
+  with_server(() => {
+    team = Team()
+    list = team.publish_fractures()
+    (is_acceptance, delayed, delay) = (each(true, false), each(0, 1), each(0us, 1ms, 10ms))
+    replies = tasks.map_index(2, i => {
+      if i == delayed { _ = tasks.sleep(delay) }
+      if i == 1 and is_acceptance { return accept(team.reviewer, list, 1, 2) }
+      team.try_propose(list, new_rules)
+    })
+
+    winner = if replies[0].status() == 201 { 0 } else { 1 }
+    expect replies[winner].status() == 201
+    if winner == 1 and is_acceptance {
+      expect refusal(replies[0]) == "409 stale_version" and team.statuses(list) == ""
+      expect team.approved_codes(list) == "DENT FX HIP RIB TOE"
+    } else {
+      expect refusal(replies[1 - winner]) == "409 amendment_open" and team.statuses(list) == "open"
+      expect team.approved_codes(list) == "FX HIP OLD RIB"
+    }
+  })
+}
+
+test "the database refuses to pass over an open amendment, or to remove it" {
+  with_server(() => {
+    team = Team()
+    _ = team.propose(team.publish_fractures(), new_rules)
+    expect objection("delete from amendment").contains("amendment_is_kept")
+    expect objection("""
+      insert into amendment (list_id, version, release_id, definition, reason, author_id)
+      select list_id, version, release_id, definition, reason, author_id from amendment
+      """)
+      .contains("one_open_amendment")
+    expect objection("""
+      insert into list_version (list_id, version, release_id, codes, reviewer_id)
+      values (1, 2, 2, array['FX'], 4)
+      """)
+      .contains("version_waits_for_amendment")
+  })
+}
+
 // ## Any history
 // The proofs stop at the database and the routes, so this checks whole histories against a model.
 
@@ -940,7 +1090,8 @@ fn every_row() -> List<List<Text?>> {
   test_db.rows("""
     select account::text from account union all select vocabulary::text from vocabulary
     union all select release::text from release union all select code_list::text from code_list
-    union all select list_version::text from list_version order by 1
+    union all select list_version::text from list_version union all select amendment::text from amendment
+    order by 1
     """)
 }
 
@@ -951,6 +1102,7 @@ test "each write takes one role, and a stranger can do nothing" {
     (approved, later) = (team.publish("Approved", first, "+a*"), team.load("2027", "a; b a"))
     (edited, reviewed) = (team.draft("Edited", first, "+a"), team.draft("Reviewed", first, "+a"))
     clients = Role.all.map(role => (role, add_account(role)))
+    (amended, amendment) = (team.publish("Amended", first, "+a*"), proposal(1, later, []))
 
     writes: List<(Role, Str, Text, Text)> = [
       (:admin, "POST", "/accounts", `{"name":"Ann","role":"reviewer"}`),
@@ -962,6 +1114,7 @@ test "each write takes one role, and a stranger can do nothing" {
       (:author, "DELETE", edited, ""),
       (:reviewer, "POST", "{reviewed}/approve", `{"revision":1}`),
       (:reviewer, "POST", "{approved}/accept", "\{\"version\":1,\"release_id\":{later}}"),
+      (:author, "POST", "{amended}/amendments", amendment),
     ]
 
     for (needed, method, path, body) in writes {
@@ -988,6 +1141,7 @@ test "each write takes one role, and a stranger can do nothing" {
       "{reviewed}/versions",
       "{reviewed}/versions/1",
       "{reviewed}/differences/{later}",
+      "{amended}/amendments",
     ] {
       expect anonymous().get(path).status() == 401
       expect clients[Int(Role.reader)].1.get(path).status() == 200
@@ -1015,6 +1169,8 @@ fn set_up_roles(name: Str) -> Customer {
   expect accept(reviewer, team.publish("{name} approved", ids[0], "+a*"), 1, ids[1]).status() == 201
   draft = team.draft("{name} draft", ids[0], "+a")
   expect author.put(draft, edit_body(1, "{name} draft", ids[0], "+a* -a")).status() == 200
+  amended = team.publish("{name} amended", ids[0], "+a*")
+  _ = team.propose(amended, "+a", release: ids[1])
 
   writes = "POST PUT PATCH DELETE /* except /releases/:id/expand /releases/:id/condense"
   Customer {
@@ -1022,7 +1178,7 @@ fn set_up_roles(name: Str) -> Customer {
     refused: [
       (reader, writes),
       (terminologist, "{writes} /vocabularies /vocabularies/:id/releases"),
-      (author, "{writes} /lists /lists/:id"),
+      (author, "{writes} /lists /lists/:id /lists/:id/amendments"),
       (reviewer, "{writes} /lists/:id/approve /lists/:id/accept"),
       (other_admin, "{writes} /accounts /accounts/:id/token"),
     ],
@@ -1041,6 +1197,7 @@ fn set_up_roles(name: Str) -> Customer {
         [reader, terminologist, author, other_admin],
         "select list_version::text from list_version order by 1",
       ),
+      ([reader, terminologist, other_admin], "select amendment::text from amendment order by 1"),
     ],
   }
 }

@@ -84,7 +84,7 @@ fn show_differences(
 
 // ## Every list that a release would affect
 
-data Waiting is Row { list_id: Int, version: Int }
+data Waiting is Row { list_id: Int, version: Int, amendment_id: Int? }
 
 data Impact is Json {
   list_id: Int,
@@ -93,13 +93,16 @@ data Impact is Json {
   entering_count: Int,
   leaving_count: Int,
   idle_rule_count: Int,
+  amendment_id: Int?,  // The list's open amendment, whichever release that's for.
 }
 
 // Has each approved list that's on an earlier release of the vocabulary, even if no term moves.
 fn show_impact(_: SignedIn<Credential>, request: Request, id: Int, paging: Paging) -> Page<Impact> {
   release = releases.find(id)
   rows: sql.Rows<Waiting> = """
-    select list_id, max(version) as version from {access.versions()}
+    select list_id, max(version) as version,
+      (select id from {access.amendments()} where list_id = list_version.list_id and status = 'open') as amendment_id
+    from {access.versions()}
     where release_id in (select id from {access.releases()} where vocabulary_id = {release.vocabulary_id})
     group by list_id having max(release_id) < {id}
     """
@@ -125,6 +128,7 @@ fn impact(request: Request, later: Hierarchy, waiting: Waiting) -> Impact {
       entering_count: counts.entering,
       leaving_count: counts.leaving,
       idle_rule_count: idle_rules(later, list.rules()).size,
+      amendment_id: waiting.amendment_id,
     }
   })
 }
@@ -138,6 +142,25 @@ fn stale_version(current: Int) -> error.Error {
   error.conflict("the list is at version {current}", code: "stale_version")
 }
 
+fn open_amendment(list_id: Int) -> sql.Statement<Int> {
+  "select id from {access.amendments()} where list_id = {list_id} and status = 'open'"
+}
+
+fn amendment_open(id: Int) -> error.Error {
+  error.conflict("the list's amendment {id} is open", code: "amendment_open")
+}
+
+// Returns the release that an acceptance or a proposal names, if the list may go on to it from this
+// version.
+pub fn next_release(list_id: Int, version: Int, release_id: Int) -> Release {
+  current = versions.in_force(list_id)
+  if current.version != version { fail stale_version(current.version) }
+  release = releases.named_in_body(release_id)
+  _ = release_before(current, release)
+  if db.one<Int>(open_amendment(list_id)) is some(id) { fail amendment_open(id) }
+  release
+}
+
 fn expand_on_release(
   _: Reviewer,
   take _key: CallKey,
@@ -145,15 +168,12 @@ fn expand_on_release(
   id: Int,
   seen: Acceptance,
 ) -> NewVersion {
-  version = versions.in_force(id)
-  if version.version != seen.version { fail stale_version(version.version) }
-  release = releases.named_in_body(seen.release_id)
-  _ = release_before(version, release)
+  release = next_release(id, seen.version, seen.release_id)
   codes = versions.expanded_codes(request, release.read_hierarchy(), lists.find(id).rules())
-  NewVersion { list_id: id, version: version.version + 1, release_id: release.id, codes }
+  NewVersion { list_id: id, version: seen.version + 1, release_id: release.id, codes }
 }
 
-// Another reviewer may have accepted a release while this one was being expanded.
+// While the release was being read, another may have been accepted, or an amendment proposed.
 pub fn check_is_next(edit tx: Tx, list_id: Int, version: Int) {
   _ = access.lock_list(edit tx, list_id)
   overtaken_by = tx.one<Int>("""
@@ -161,6 +181,7 @@ pub fn check_is_next(edit tx: Tx, list_id: Int, version: Int) {
     where list_id = {list_id} and version >= {version} order by version desc limit 1
     """)
   if overtaken_by is some(current) { fail stale_version(current) }
+  if tx.one<Int>(open_amendment(list_id)) is some(id) { fail amendment_open(id) }
 }
 
 fn accept(reviewer: Reviewer, edit tx: Tx, new: NewVersion) -> Created<Saved> {

@@ -94,7 +94,7 @@ pub fn in_force(list_id: Int) -> Version {
 }
 
 fn list_versions(_: SignedIn<Credential>, edit tx: Tx, id: Int, paging: Paging) -> Page<Version> {
-  _ = error.found(tx.one<Int>("select id from {access.lists()} where id = {id}"))
+  lists.check_exists(edit tx, id)
   tx.page<Version>(access.versions().where("list_id = {id}"), "version", paging.page())
 }
 

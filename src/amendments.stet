@@ -1,0 +1,92 @@
+// The routes by which an author proposes new rules for a later release, and a reviewer decides.
+import json { Json }
+import sql { Row }
+import server/db { Page, Tx }
+import server/http { CallKey, Created, Request, SignedIn }
+import server/row
+import server/verbs { Verbs }
+import ./access { Author, Credential }
+import ./api { Added, Paging }
+import ./definitions { Definition }
+import ./lists
+import ./rules { Rule }
+import ./upgrades
+
+pub fn add_routes(edit router: http.Router<Credential>) {
+  router.query("GET /lists/:id/amendments", list_amendments)
+  router.with(api.heavy, group => {
+    group.change_after("POST /lists/:id/amendments", check_proposal, propose)
+  })
+}
+
+type Remark = Text where 1 <= it.char_count() <= 2000
+
+type Status = open | approved | rejected | withdrawn
+Status is Json
+Status is Row
+
+// All of an amendment but its rules, which may be very long. `version` is the one that it amends.
+data Amendment is Json, Row {
+  id: Int,
+  list_id: Int,
+  version: Int,
+  release_id: Int,
+  reason: Text,
+  author_id: Int,
+  status: Status,
+  closed_by: Int?,
+  note: Text?,
+}
+
+fn without_rules() -> sql.Rows<Amendment> {
+  """
+    select id, list_id, version, release_id, reason, author_id, status, closed_by, note
+    from {access.amendments()}
+    """
+}
+
+// ## Proposing
+
+data Proposal is Json { version: Int, release_id: Int, rules: List<Rule>, reason: Remark }
+
+fn check_proposal(
+  _: Author,
+  take _key: CallKey,
+  request: Request,
+  id: Int,
+  take proposal: Proposal,
+) -> (Int, Proposal) {
+  release = upgrades.next_release(id, proposal.version, proposal.release_id).read_hierarchy()
+
+  // A rule that's in force isn't mistyped, so it may stay though its term is retired.
+  list = lists.find(id)
+  definitions.check_codes(
+    release,
+    request.compute(() => rules.only_in(proposal.rules, list.rules())),
+  )
+  (id, proposal)
+}
+
+fn propose(author: Author, edit tx: Tx, checked: (Int, Proposal)) -> Created<Added> {
+  (list_id, new) = checked
+  upgrades.check_is_next(edit tx, list_id, new.version + 1)
+
+  // The id is drawn under the list's lock, so its amendments commit in the order of their ids.
+  Created(row.required(tx.execute_one<Added>("""
+    insert into {access.amendments_for_author(author)} (list_id, version, release_id, definition, reason, author_id)
+    values ({list_id}, {new.version}, {new.release_id}, {json.AsText(Definition { rules: new.rules })}, {new.reason}, {author.id})
+    returning id
+    """)))
+}
+
+// ## Reading
+
+fn list_amendments(
+  _: SignedIn<Credential>,
+  edit tx: Tx,
+  id: Int,
+  paging: Paging,
+) -> Page<Amendment> {
+  lists.check_exists(edit tx, id)
+  tx.page<Amendment>(without_rules().where("list_id = {id}"), "id", paging.page())
+}
