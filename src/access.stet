@@ -170,6 +170,10 @@ pub fn amendments_for_author(_: Author) -> sql.Writable<Amendments, sql.Everyone
   Amendments.rows()
 }
 
+pub fn amendments_for_reviewer(_: Reviewer) -> sql.Writable<Amendments, sql.Everyone> {
+  Amendments.rows()
+}
+
 // ## Locks
 // Each of these waits for whoever has the same lock, on any copy of the server, and keeps it until
 // the commit. Take it before reading what it guards, and take a list's before a name's.

@@ -1,11 +1,12 @@
 // The routes by which an author proposes new rules for a later release, and a reviewer decides.
+import error
 import json { Json }
 import sql { Row }
 import server/db { Page, Tx }
 import server/http { CallKey, Created, Request, SignedIn }
 import server/row
 import server/verbs { Verbs }
-import ./access { Author, Credential }
+import ./access { Amendments, Author, Credential, Reviewer }
 import ./api { Added, Paging }
 import ./definitions { Definition }
 import ./lists
@@ -17,6 +18,9 @@ pub fn add_routes(edit router: http.Router<Credential>) {
   router.with(api.heavy, group => {
     group.change_after("POST /lists/:id/amendments", check_proposal, propose)
   })
+
+  router.change("POST /amendments/:id/reject", reject)
+  router.change("POST /amendments/:id/withdraw", withdraw)
 }
 
 type Remark = Text where 1 <= it.char_count() <= 2000
@@ -77,6 +81,55 @@ fn propose(author: Author, edit tx: Tx, checked: (Int, Proposal)) -> Created<Add
     values ({list_id}, {new.version}, {new.release_id}, {json.AsText(Definition { rules: new.rules })}, {new.reason}, {author.id})
     returning id
     """)))
+}
+
+// ## Deciding
+
+fn Amendment.check_open(self) {
+  if @status != :open {
+    fail error.conflict("the amendment is {@status}", code: "not_open")
+  }
+}
+
+// Locks the amendment's list, and fails unless the amendment is still open once it has that lock.
+pub fn lock_open(edit tx: Tx, id: Int) {
+  _ = access.lock_list(edit tx, error.found(tx.find<Amendment>(without_rules(), id)).list_id)
+  error.found(tx.find<Amendment>(without_rules(), id)).check_open()
+}
+
+data Closed is Json, Row { id: Int, status: Status }
+
+pub fn close(
+  edit tx: Tx,
+  rows: sql.Writable<Amendments, sql.Everyone>,
+  id: Int,
+  status: Status,
+  account_id: Int,
+  note: Str? = none,
+) -> Closed {
+  row.required(tx.execute_one<Closed>("""
+    update {rows} set status = {status}, closed_by = {account_id}, note = {note}
+    where id = {id} returning id, status
+    """))
+}
+
+data Rejection is Json { note: Remark }
+
+fn reject(reviewer: Reviewer, edit tx: Tx, id: Int, rejection: Rejection) -> Closed {
+  lock_open(edit tx, id)
+  close(
+    edit tx,
+    access.amendments_for_reviewer(reviewer),
+    id,
+    :rejected,
+    reviewer.id,
+    rejection.note,
+  )
+}
+
+fn withdraw(author: Author, edit tx: Tx, id: Int) -> Closed {
+  lock_open(edit tx, id)
+  close(edit tx, access.amendments_for_author(author), id, :withdrawn, author.id)
 }
 
 // ## Reading

@@ -183,5 +183,23 @@ pub Migrations is db.Schema {
       "list_version",
       "not exists (select 1 from amendment where list_id = new.list_id and status = 'open')",
     ),
+    db_rules.on_update(
+      "amendment_is_only_closed",
+      "amendment",
+      """
+        old.status = 'open'
+          and (new.id, new.list_id, new.version, new.release_id, new.definition, new.reason, new.author_id)
+            = (old.id, old.list_id, old.version, old.release_id, old.definition, old.reason, old.author_id)
+        """,
+    ),
+    db_rules.on_update(
+      "amendment_is_closed_by_role",
+      "amendment",
+      """
+        exists (
+          select 1 from account where id = new.closed_by
+            and role = case when new.status = 'withdrawn' then 'author' else 'reviewer' end)
+        """,
+    ),
   ]
 }

@@ -41,7 +41,14 @@ claim before access.writable_lists(_) inside db.change {
 
 claim before access.amendments_for_author(_) inside db.change { access.lock_list returned _ }
 
+claim before access.amendments_for_reviewer(_) inside db.change { access.lock_list returned _ }
+
 claim before access.writable_releases(_) inside db.change { access.lock_vocabulary returned _ }
+
+// No route closes an amendment without finding it still open, in the same transaction.
+claim before amendments.close(_, _, closed, _, _, _) inside db.change {
+  amendments.lock_open(id: closed) returned _
+}
 
 claim never uses access.writable_versions except [versions.save]
 

@@ -938,6 +938,82 @@ test "the database refuses to pass over an open amendment, or to remove it" {
   })
 }
 
+fn Team.reject(self, amendment: Str, note: Str = "Keep DENT") -> Reply {
+  @reviewer.post("{amendment}/reject", json.object().put("note", note).finish())
+}
+
+fn Team.withdraw(self, amendment: Str) -> Reply { @author.post("{amendment}/withdraw", `{}`) }
+
+test "a reviewer rejects an amendment with a note, and may then accept the release as it is" {
+  with_server(() => {
+    team = Team()
+    list = team.publish_fractures()
+    amendment = team.propose(list, new_rules)
+    expect team.reject(amendment, "").status() == 400
+    expect team.reject(amendment, "é".repeat(2001)).status() == 400
+    expect team.reject("/amendments/9").status() == 404
+
+    rejected = team.reject(amendment)
+    expect rejected.status() == 200 and rejected.text_at("status") == "rejected"
+    expect refusal(team.reject(amendment, "Another note")) == "409 not_open"
+    expect refusal(team.withdraw(amendment)) == "409 not_open"
+    expect team.author.get("{list}/amendments")
+      .json_at("items.0")
+      .ends_with(`"status":"rejected","closed_by":4,"note":"Keep DENT"}`)
+    expect team.approved_codes(list) == "FX HIP OLD RIB"
+    expect not team.reviewer.get("/releases/2/impact").contains("amendment_id")
+
+    expect accept(team.reviewer, list, 1, 2).int_at("version") == 2
+    expect team.approved_codes(list) == "DENT FX HIP RIB TOE"
+    expect team.author.get("{list}/approved").json_at("rules")
+      == json.encode(samples.definition(old_rules))
+  })
+}
+
+test "any author may withdraw an amendment, and a list's amendments are paged oldest first" {
+  with_server(() => {
+    team = Team()
+    list = team.publish_fractures()
+    amendment = team.propose(list, new_rules)
+    expect team.withdraw("/amendments/9").status() == 404
+    expect add_account(:author).post("{amendment}/withdraw", `{}`).status() == 200
+    expect refusal(team.withdraw(amendment)) == "409 not_open"
+    expect refusal(team.reject(amendment)) == "409 not_open"
+
+    _ = team.propose(team.publish("Other", 1, "+LES"), "+FX")
+    _ = team.propose(list, "+FX")
+    expect team.statuses(list) == "withdrawn open"
+    page = team.reviewer.get("{list}/amendments?limit=1")
+    expect page.json_at("items").ends_with(`"author_id":3,"status":"withdrawn","closed_by":5}]`)
+    expect team.reviewer.get("{list}/amendments?after={page.text_at("next")}").int_at("items.0.id")
+      == 3
+  })
+}
+
+test "the database refuses to edit an amendment, or to close it twice or as the wrong role" {
+  with_server(() => {
+    team = Team()
+    _ = team.propose(team.publish_fractures(), new_rules)
+    edits: [sql.Statement] = [
+      "update amendment set status = 'withdrawn', closed_by = 3, reason = 'Another'",
+      "update amendment set status = 'withdrawn', closed_by = 3, release_id = 1",
+      "update amendment set status = 'withdrawn', closed_by = 3, definition = '[]'",
+    ]
+    for statement in edits {
+      expect objection(statement).contains("amendment_is_only_closed")
+    }
+
+    expect objection("update amendment set status = 'rejected', closed_by = 3, note = 'No'")
+      .contains("amendment_is_closed_by_role")
+    expect objection("update amendment set status = 'withdrawn', closed_by = 4")
+      .contains("amendment_is_closed_by_role")
+
+    expect objection("update amendment set status = 'withdrawn', closed_by = 3") == "none"
+    expect objection("update amendment set status = 'rejected', closed_by = 4, note = 'No'")
+      .contains("amendment_is_only_closed")
+  })
+}
+
 // ## Any history
 // The proofs stop at the database and the routes, so this checks whole histories against a model.
 
@@ -1115,6 +1191,9 @@ test "each write takes one role, and a stranger can do nothing" {
       (:reviewer, "POST", "{reviewed}/approve", `{"revision":1}`),
       (:reviewer, "POST", "{approved}/accept", "\{\"version\":1,\"release_id\":{later}}"),
       (:author, "POST", "{amended}/amendments", amendment),
+      (:author, "POST", "/amendments/1/withdraw", `{}`),
+      (:author, "POST", "{amended}/amendments", amendment),
+      (:reviewer, "POST", "/amendments/2/reject", `{"note":"No"}`),
     ]
 
     for (needed, method, path, body) in writes {
@@ -1170,6 +1249,8 @@ fn set_up_roles(name: Str) -> Customer {
   draft = team.draft("{name} draft", ids[0], "+a")
   expect author.put(draft, edit_body(1, "{name} draft", ids[0], "+a* -a")).status() == 200
   amended = team.publish("{name} amended", ids[0], "+a*")
+  expect team.withdraw(team.propose(amended, "+a", release: ids[1])).status() == 200
+  expect team.reject(team.propose(amended, "+a", release: ids[1])).status() == 200
   _ = team.propose(amended, "+a", release: ids[1])
 
   writes = "POST PUT PATCH DELETE /* except /releases/:id/expand /releases/:id/condense"
@@ -1178,8 +1259,8 @@ fn set_up_roles(name: Str) -> Customer {
     refused: [
       (reader, writes),
       (terminologist, "{writes} /vocabularies /vocabularies/:id/releases"),
-      (author, "{writes} /lists /lists/:id /lists/:id/amendments"),
-      (reviewer, "{writes} /lists/:id/approve /lists/:id/accept"),
+      (author, "{writes} /lists /lists/:id /lists/:id/amendments /amendments/:id/withdraw"),
+      (reviewer, "{writes} /lists/:id/approve /lists/:id/accept /amendments/:id/reject"),
       (other_admin, "{writes} /accounts /accounts/:id/token"),
     ],
     never_changes: [
