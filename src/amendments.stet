@@ -1,5 +1,6 @@
 // The routes by which an author proposes new rules for a later release, and a reviewer decides.
 import error
+import format
 import json { Json }
 import sql { Row }
 import server/db { Page, Tx }
@@ -9,14 +10,18 @@ import server/verbs { Verbs }
 import ./access { Amendments, Author, Credential, Reviewer }
 import ./api { Added, Paging }
 import ./definitions { Definition }
+import ./effects { Effects }
 import ./lists
+import ./releases
 import ./rules { Rule }
 import ./upgrades
+import ./versions
 
 pub fn add_routes(edit router: http.Router<Credential>) {
   router.query("GET /lists/:id/amendments", list_amendments)
   router.with(api.heavy, group => {
     group.change_after("POST /lists/:id/amendments", check_proposal, propose)
+    group.read("GET /amendments/:id", show_amendment)
   })
 
   router.change("POST /amendments/:id/reject", reject)
@@ -47,6 +52,17 @@ fn without_rules() -> sql.Rows<Amendment> {
     select id, list_id, version, release_id, reason, author_id, status, closed_by, note
     from {access.amendments()}
     """
+}
+
+fn find(id: Int) -> Amendment {
+  error.found(db.one<Amendment>("select * from {without_rules()} where id = {id}"))
+}
+
+fn Amendment.read_rules(self) -> List<Rule> {
+  stored = row.required(
+    db.one<json.AsText<Definition>>("select definition from {access.amendments()} where id = {@id}")
+  )
+  stored.value.rules
 }
 
 // ## Proposing
@@ -142,4 +158,31 @@ fn list_amendments(
 ) -> Page<Amendment> {
   lists.check_exists(edit tx, id)
   tx.page<Amendment>(without_rules().where("list_id = {id}"), "id", paging.page())
+}
+
+data Report is Json {
+  amendment: format.Flat<Amendment>,
+  rules: [Rule],
+  from_release_id: Int,
+  effects: format.Flat<Effects>,
+  idle_rules: List<Rule>,
+}
+
+// Nothing that this is worked out from ever changes, so the report stays the same for good.
+fn show_amendment(_: SignedIn<Credential>, request: Request, id: Int) -> http.Response {
+  amendment = find(id)
+  current = releases.find(versions.find(amendment.list_id, amendment.version).release_id)
+  (earlier, later) = releases.read_both(current, releases.find(amendment.release_id))
+  (list, new_rules) = (lists.find(amendment.list_id), amendment.read_rules())
+
+  // The report borrows from the releases, so it can only leave `compute` as JSON.
+  body = request.compute(() => json.encode(Report {
+    amendment: format.Flat(amendment),
+    rules: new_rules,
+    from_release_id: current.id,
+    effects: format.Flat(effects.of(earlier, later, list.rules(), new_rules)),
+    idle_rules: upgrades.idle_rules(later, new_rules),
+  }))
+
+  http.json(200, body)
 }

@@ -965,8 +965,8 @@ test "a reviewer rejects an amendment with a note, and may then accept the relea
 
     expect accept(team.reviewer, list, 1, 2).int_at("version") == 2
     expect team.approved_codes(list) == "DENT FX HIP RIB TOE"
-    expect team.author.get("{list}/approved").json_at("rules")
-      == json.encode(samples.definition(old_rules))
+    expect team.author.get("{list}/approved").json_at("rules") == rules_json(old_rules)
+    expect team.author.get(amendment).text_at("note") == "Keep DENT"
   })
 }
 
@@ -1011,6 +1011,61 @@ test "the database refuses to edit an amendment, or to close it twice or as the 
     expect objection("update amendment set status = 'withdrawn', closed_by = 3") == "none"
     expect objection("update amendment set status = 'rejected', closed_by = 4, note = 'No'")
       .contains("amendment_is_only_closed")
+  })
+}
+
+fn rules_json(text: Str) -> Text { json.encode(samples.definition(text)) }
+
+test "an amendment's report has what approving it would change, and why" {
+  with_server(() => {
+    team = Team()
+    amendment = team.propose(team.publish_fractures(), new_rules)
+    report = add_account(:reader).get(amendment)
+    expect report.text_at("status") == "open" and report.text_at("reason") == "A reason"
+    expect report.int_at("version") == 1 and report.int_at("release_id") == 2
+    expect report.json_at("rules") == rules_json(new_rules)
+    expect report.json_at("rules_added") == rules_json("-DENT +NEW")
+    expect report.json_at("rules_removed") == rules_json("+OLD")
+
+    to_fx = `{"change":"link_added","child":"TOE","parent":"FX","action":"include"}`
+    expect codes_at(report, "entering") == "NEW TOE" and codes_at(report, "kept_out") == "DENT"
+    expect report.json_at("entering.0.causes")
+      == `[{"change":"rule_added","action":"include","scope":"term","code":"NEW"}]`
+    expect report.json_at("entering.1.causes") == "[\{\"change\":\"term_added\"},{to_fx}]"
+    expect report.json_at("leaving")
+      == `[{"code":"OLD","name":"The term OLD","causes":[{"change":"term_removed"}]}]`
+    expect report.json_at("kept_out.0.causes")
+      == `[{"change":"rule_added","action":"exclude","scope":"term","code":"DENT"}]`
+    expect report.json_at("links") == "[{to_fx}]"
+    expect report.json_at("kept_in") == "[]" and report.json_at("idle_rules") == "[]"
+    expect team.author.get("/amendments/9").status() == 404
+  })
+}
+
+test "a report shows that naming an excluded term doesn't keep it in, and what does" {
+  with_server(() => {
+    team = Team()
+    list = team.publish_fractures(later: "FX; LES; OLD; HIP FX LES; RIB FX")
+    naming = team.propose(list, "{old_rules} +HIP")
+    report = team.reviewer.get(naming)
+    to_les = `[{"change":"link_added","child":"HIP","parent":"LES","action":"exclude"}]`
+    expect codes_at(report, "leaving") == "HIP" and report.json_at("leaving.0.causes") == to_les
+    expect report.json_at("links") == to_les
+    expect add_account(:author).post("{naming}/withdraw", `{}`).status() == 200
+
+    narrowing = team.reviewer.get(team.propose(list, "+FX* +OLD -LES"))
+    expect codes_at(narrowing, "leaving") == "" and codes_at(narrowing, "kept_in") == "HIP"
+    expect narrowing.json_at("kept_in.0.causes")
+      == `[{"change":"rule_removed","action":"exclude","scope":"branch","code":"LES"}]`
+    expect team.statuses(list) == "withdrawn open"
+  })
+}
+
+test "an amendment may keep a rule whose term is retired, and its report calls that idle" {
+  with_server(() => {
+    team = Team()
+    amendment = team.propose(team.publish_fractures(), "{old_rules} +NEW")
+    expect team.reviewer.get(amendment).json_at("idle_rules") == rules_json("+OLD")
   })
 }
 
@@ -1221,6 +1276,7 @@ test "each write takes one role, and a stranger can do nothing" {
       "{reviewed}/versions/1",
       "{reviewed}/differences/{later}",
       "{amended}/amendments",
+      "/amendments/1",
     ] {
       expect anonymous().get(path).status() == 401
       expect clients[Int(Role.reader)].1.get(path).status() == 200

@@ -141,6 +141,12 @@ pub fn Release.read_hierarchy(self) -> Hierarchy {
   terms
 }
 
+// Reads two releases in one turn, which has room for both.
+pub fn read_both(earlier: Release, later: Release) -> (Hierarchy, Hierarchy) {
+  turns.wait_to_calculate(earlier.term_count + later.term_count)
+  (earlier.read_hierarchy(), later.read_hierarchy())
+}
+
 // ## Finding terms by their codes
 
 // Postgres plans from statistics that may be older than a release. It then takes that release to

@@ -15,7 +15,6 @@ import ./hierarchy { Hierarchy }
 import ./lists
 import ./releases { Release }
 import ./rules { Rule }
-import ./turns
 import ./versions { NewVersion, Saved, Version }
 
 pub fn add_routes(edit router: http.Router<Credential>) {
@@ -49,7 +48,7 @@ data Report is Json {
 }
 
 // The rules whose terms have been retired. They do nothing, even if no term moves just yet.
-fn idle_rules(release: Hierarchy, definition: [Rule]) -> List<Rule> {
+pub fn idle_rules(release: Hierarchy, definition: [Rule]) -> List<Rule> {
   definition.filter(rule => release.find(rule.code) is none)
 }
 
@@ -60,9 +59,7 @@ fn show_differences(
   release_id: Int,
 ) -> http.Response {
   (version, release) = (versions.in_force(id), releases.find(release_id))
-  current = release_before(version, release)
-  turns.wait_to_calculate(current.term_count + release.term_count)
-  (earlier, later) = (current.read_hierarchy(), release.read_hierarchy())
+  (earlier, later) = releases.read_both(release_before(version, release), release)
   list = lists.find(id)
 
   // The report borrows from the releases, so it can only leave `compute` as JSON.

@@ -93,6 +93,12 @@ pub fn in_force(list_id: Int) -> Version {
   fail error.conflict("the list hasn't been approved", code: "not_approved")
 }
 
+pub fn find(list_id: Int, version: Int) -> Version {
+  error.found(db.one<Version>("""
+    select * from {access.versions()} where list_id = {list_id} and version = {version}
+    """))
+}
+
 fn list_versions(_: SignedIn<Credential>, edit tx: Tx, id: Int, paging: Paging) -> Page<Version> {
   lists.check_exists(edit tx, id)
   tx.page<Version>(access.versions().where("list_id = {id}"), "version", paging.page())
@@ -108,9 +114,7 @@ data ApprovedList is Json {
 fn show_approved(_: SignedIn<Credential>, id: Int) -> ApprovedList { with_terms(in_force(id)) }
 
 fn show_version(_: SignedIn<Credential>, id: Int, version: Int) -> ApprovedList {
-  with_terms(error.found(db.one<Version>("""
-    select * from {access.versions()} where list_id = {id} and version = {version}
-    """)))
+  with_terms(find(id, version))
 }
 
 // This reads the saved codes and doesn't expand the rules, so not even a change to this program's
