@@ -15,12 +15,13 @@ import ./lists
 import ./releases
 import ./rules { Rule }
 import ./upgrades
-import ./versions
+import ./versions { NewVersion, Saved }
 
 pub fn add_routes(edit router: http.Router<Credential>) {
   router.query("GET /lists/:id/amendments", list_amendments)
   router.with(api.heavy, group => {
     group.change_after("POST /lists/:id/amendments", check_proposal, propose)
+    group.change_after("POST /amendments/:id/approve", expand_amendment, approve)
     group.read("GET /amendments/:id", show_amendment)
   })
 
@@ -79,7 +80,7 @@ fn check_proposal(
   release = upgrades.next_release(id, proposal.version, proposal.release_id).read_hierarchy()
 
   // A rule that's in force isn't mistyped, so it may stay though its term is retired.
-  list = lists.find(id)
+  list = lists.as_of(id, proposal.version)
   definitions.check_codes(
     release,
     request.compute(() => rules.only_in(proposal.rules, list.rules())),
@@ -129,6 +130,35 @@ pub fn close(
     """))
 }
 
+fn expand_amendment(
+  _: Reviewer,
+  take _key: CallKey,
+  request: Request,
+  id: Int,
+) -> (Int, NewVersion) {
+  amendment = find(id)
+  amendment.check_open()
+  release = releases.find(amendment.release_id).read_hierarchy()
+  next = NewVersion {
+    list_id: amendment.list_id,
+    version: amendment.version + 1,
+    release_id: amendment.release_id,
+    codes: versions.expanded_codes(request, release, amendment.read_rules()),
+    amendment_id: id,
+  }
+
+  (id, next)
+}
+
+// The amendment may have been closed while it was being expanded. If it's still open, its list is
+// still at the version that its report is against.
+fn approve(reviewer: Reviewer, edit tx: Tx, expanded: (Int, NewVersion)) -> Created<Saved> {
+  (id, next) = expanded
+  lock_open(edit tx, id)
+  _ = close(edit tx, access.amendments_for_reviewer(reviewer), id, :approved, reviewer.id)
+  upgrades.accept(reviewer, edit tx, next)
+}
+
 data Rejection is Json { note: Remark }
 
 fn reject(reviewer: Reviewer, edit tx: Tx, id: Int, rejection: Rejection) -> Closed {
@@ -173,7 +203,7 @@ fn show_amendment(_: SignedIn<Credential>, request: Request, id: Int) -> http.Re
   amendment = find(id)
   current = releases.find(versions.find(amendment.list_id, amendment.version).release_id)
   (earlier, later) = releases.read_both(current, releases.find(amendment.release_id))
-  (list, new_rules) = (lists.find(amendment.list_id), amendment.read_rules())
+  (list, new_rules) = (lists.as_of(amendment.list_id, amendment.version), amendment.read_rules())
 
   // The report borrows from the releases, so it can only leave `compute` as JSON.
   body = request.compute(() => json.encode(Report {

@@ -201,5 +201,29 @@ pub Migrations is db.Schema {
             and role = case when new.status = 'withdrawn' then 'author' else 'reviewer' end)
         """,
     ),
+    db.step(
+      "add_version_amendment",
+      "alter table list_version add column amendment_id bigint references amendment",
+    ),
+    // A version's rules are found by the approved amendments, so each has to come with its version.
+    db_rules.on_update(
+      "approved_amendment_has_version",
+      "amendment",
+      """
+        new.status <> 'approved' or exists (
+          select 1 from list_version
+          where list_id = new.list_id and version = new.version + 1 and amendment_id = new.id)
+        """,
+    ),
+    db_rules.on_insert(
+      "version_is_its_amendment",
+      "list_version",
+      """
+        new.amendment_id is null or exists (
+          select 1 from amendment
+          where id = new.amendment_id and status = 'approved' and list_id = new.list_id
+            and version = new.version - 1 and release_id = new.release_id)
+        """,
+    ),
   ]
 }

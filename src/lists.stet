@@ -1,4 +1,4 @@
-// A stored list: its name, and the rules that define it.
+// A stored list: its name, and the rules of its draft and of each version.
 import error
 import json
 import sql { Row }
@@ -20,6 +20,23 @@ pub fn CodeList.rules(self) -> [Rule] { @definition.value.rules }
 
 pub fn find(id: Int) -> CodeList {
   error.found(db.one<CodeList>("select * from {access.lists()} where id = {id}"))
+}
+
+pub data ListAsOf is Row { name: Text, definition: json.AsText<Definition> }
+
+pub fn ListAsOf.rules(self) -> [Rule] { @definition.value.rules }
+
+// Returns the list with the rules of a version that's been saved. They're those of the last
+// amendment that was approved up to that version, or else the draft's, so they never change.
+pub fn as_of(id: Int, version: Int) -> ListAsOf {
+  error.found(db.one<ListAsOf>("""
+    select name, coalesce(
+      (select definition from {access.amendments()}
+        where list_id = {id} and version < {version} and status = 'approved'
+        order by version desc limit 1),
+      definition) as definition
+    from {access.lists()} where id = {id}
+    """))
 }
 
 pub fn check_exists(edit tx: db.Tx, id: Int) {

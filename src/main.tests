@@ -955,6 +955,7 @@ test "a reviewer rejects an amendment with a note, and may then accept the relea
 
     rejected = team.reject(amendment)
     expect rejected.status() == 200 and rejected.text_at("status") == "rejected"
+    expect refusal(team.approve_amendment(amendment)) == "409 not_open"
     expect refusal(team.reject(amendment, "Another note")) == "409 not_open"
     expect refusal(team.withdraw(amendment)) == "409 not_open"
     expect team.author.get("{list}/amendments")
@@ -1066,6 +1067,138 @@ test "an amendment may keep a rule whose term is retired, and its report calls t
     team = Team()
     amendment = team.propose(team.publish_fractures(), "{old_rules} +NEW")
     expect team.reviewer.get(amendment).json_at("idle_rules") == rules_json("+OLD")
+  })
+}
+
+fn Team.approve_amendment(self, amendment: Str) -> Reply {
+  @reviewer.post("{amendment}/approve", `{}`)
+}
+
+// What an amendment's reply has after its own fields.
+fn Team.report_of(self, amendment: Str) -> Text {
+  (_, report) = @reviewer.get(amendment).body.cut_text(`"rules":`)
+  report else panic("an amendment has rules")
+}
+
+test "approving an amendment gives the next version its release and rules, and changes no other" {
+  with_server(() => {
+    team = Team()
+    list = team.publish_fractures()
+    (first, draft) = (team.author.get("{list}/approved").body, team.author.get("{list}/draft").body)
+    amendment = team.propose(list, new_rules)
+    expect team.approve_amendment("/amendments/9").status() == 404
+
+    reply = team.approve_amendment(amendment)
+    expect reply.status() == 201 and reply.body == `{"version":2,"amendment_id":1}`
+    second = team.author.get("{list}/approved")
+    expect codes_at(second, "terms") == "FX HIP NEW RIB TOE"
+    expect second.json_at("rules") == rules_json(new_rules)
+    expect second.int_at("release_id") == 2 and second.int_at("amendment_id") == 1
+    expect team.author.get("{list}/versions").int_at("items.1.amendment_id") == 1
+    expect team.author.get("{list}/versions/1").body == first
+    expect team.author.get("{list}/draft").body == draft
+
+    closed = team.author.get(amendment)
+    expect closed.text_at("status") == "approved" and closed.int_at("closed_by") == 4
+    expect refusal(team.approve_amendment(amendment)) == "409 not_open"
+    expect refusal(team.reject(amendment)) == "409 not_open"
+    expect refusal(team.withdraw(amendment)) == "409 not_open"
+  })
+}
+
+test "later reports, impacts, acceptances and proposals use the rules in force" {
+  with_server(() => {
+    team = Team()
+    list = team.publish_fractures()
+    amendment = team.propose(list, new_rules)
+    shown = team.report_of(amendment)
+    expect team.approve_amendment(amendment).status() == 201
+
+    outline = "FX; LES; NEW; HIP FX; RIB FX; TOE FX; ANK FX"
+    third = team.load("2028", outline)
+    report = team.reviewer.get("{list}/differences/{third}")
+    expect codes_at(report, "entering") == "ANK" and codes_at(report, "leaving") == ""
+    expect report.json_at("idle_rules") == rules_json("-DENT")
+    impact = team.reviewer.get("/releases/{third}/impact")
+    expect impacts(impact) == ["Fractures +1 -0"] and impact.int_at("items.0.idle_rule_count") == 1
+
+    expect accept(team.reviewer, list, 2, third).body == `{"version":3}`
+    accepted = team.author.get("{list}/approved")
+    expect codes_at(accepted, "terms") == "ANK FX HIP NEW RIB TOE"
+    expect accepted.json_at("rules") == rules_json(new_rules)
+      and not accepted.contains("amendment_id")
+    expect team.report_of(amendment) == shown
+
+    fourth = team.load("2029", outline)
+    expect refusal(team.try_propose(list, old_rules, 3, fourth)) == "422 unknown_code"
+    expect team.reviewer.get(team.propose(list, "+FX* -DENT", 3, fourth)).json_at("rules_removed")
+      == rules_json("-LES* +NEW")
+  })
+}
+
+test "when an approval races another decision, exactly one succeeds" {
+  with_server(() => {
+    team = Team()
+    list = team.publish_fractures()
+    amendment = team.propose(list, new_rules)
+    rival = each(0, 1, 2)
+    (delayed, delay) = (each(0, 1), each(0us, 1ms, 10ms, 50ms))
+    replies = tasks.map_index(2, i => {
+      if i == delayed { _ = tasks.sleep(delay) }
+      match i * rival {
+        0 => team.approve_amendment(amendment)
+        1 => team.reject(amendment)
+        else => team.withdraw(amendment)
+      }
+    })
+
+    winner = if replies[0].status() < 300 { 0 } else { 1 }
+    expect replies[winner].status() < 300 and refusal(replies[1 - winner]) == "409 not_open"
+    status = ["approved", "rejected", "withdrawn"][winner * rival]
+    expect team.statuses(list) == status
+    expect team.approved_codes(list)
+      == if status == "approved" { "FX HIP NEW RIB TOE" } else { "FX HIP OLD RIB" }
+  })
+}
+
+test "an amendment is approved once and with its version, whatever fails" {
+  with_server(() => {
+    team = Team()
+    list = team.publish_fractures()
+    approval = "{team.propose(list, new_rules)}/approve"
+    reviewer = team.reviewer.with_header("idempotency-key", "k")
+    reply = simulate(() => reviewer.post(approval, `{}`))
+    found = "{team.statuses(list)}: {team.approved_codes(list)}"
+    expect found == "approved: FX HIP NEW RIB TOE"
+      or (found == "open: FX HIP OLD RIB" and reply.end is not :status(201))
+
+    wait_for_key_to_lapse()
+    expect reviewer.post(approval, `{}`).int_at("version") == 2
+    expect team.approved_codes(list) == "FX HIP NEW RIB TOE"
+    expect reviewer.get("{list}/versions").int_at("items.size") == 2
+  })
+}
+
+// Closes amendment 1, and saves a version on this release that says it came from that.
+fn closing_with_version(status: Str, closed_by: Int, release_id: Int) -> sql.Statement {
+  """
+    with closed as (update amendment set status = {status}, closed_by = {closed_by})
+    insert into list_version (list_id, version, release_id, codes, reviewer_id, amendment_id)
+    values (1, 2, {release_id}, array['FX'], 4, 1)
+    """
+}
+
+test "the database refuses an approved amendment without its version, and the reverse" {
+  with_server(() => {
+    team = Team()
+    _ = team.propose(team.publish_fractures(), new_rules)
+    third = team.load("2028", second_outline)
+    expect objection("update amendment set status = 'approved', closed_by = 4")
+      .contains("approved_amendment_has_version")
+    expect objection(closing_with_version("withdrawn", 3, 2)).contains("version_is_its_amendment")
+    expect objection(closing_with_version("approved", 4, third))
+      .contains("version_is_its_amendment")
+    expect objection(closing_with_version("approved", 4, 2)) == "none"
   })
 }
 
@@ -1249,6 +1382,8 @@ test "each write takes one role, and a stranger can do nothing" {
       (:author, "POST", "/amendments/1/withdraw", `{}`),
       (:author, "POST", "{amended}/amendments", amendment),
       (:reviewer, "POST", "/amendments/2/reject", `{"note":"No"}`),
+      (:author, "POST", "{amended}/amendments", amendment),
+      (:reviewer, "POST", "/amendments/3/approve", `{}`),
     ]
 
     for (needed, method, path, body) in writes {
@@ -1307,7 +1442,8 @@ fn set_up_roles(name: Str) -> Customer {
   amended = team.publish("{name} amended", ids[0], "+a*")
   expect team.withdraw(team.propose(amended, "+a", release: ids[1])).status() == 200
   expect team.reject(team.propose(amended, "+a", release: ids[1])).status() == 200
-  _ = team.propose(amended, "+a", release: ids[1])
+  expect team.approve_amendment(team.propose(amended, "+a", release: ids[1])).status() == 201
+  _ = team.propose(amended, "+a*", version: 2, release: ids[2])
 
   writes = "POST PUT PATCH DELETE /* except /releases/:id/expand /releases/:id/condense"
   Customer {
@@ -1316,7 +1452,10 @@ fn set_up_roles(name: Str) -> Customer {
       (reader, writes),
       (terminologist, "{writes} /vocabularies /vocabularies/:id/releases"),
       (author, "{writes} /lists /lists/:id /lists/:id/amendments /amendments/:id/withdraw"),
-      (reviewer, "{writes} /lists/:id/approve /lists/:id/accept /amendments/:id/reject"),
+      (
+        reviewer,
+        "{writes} /lists/:id/approve /lists/:id/accept /amendments/:id/approve /amendments/:id/reject",
+      ),
       (other_admin, "{writes} /accounts /accounts/:id/token"),
     ],
     never_changes: [

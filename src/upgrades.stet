@@ -1,6 +1,6 @@
 // The routes that show what a later release would do to an approved list, and that accept it.
 //
-// Releases, versions and an approved list's rules never change. So a version and a release always
+// Releases, versions and each version's rules never change. So a version and a release always
 // have the same differences, and a reviewer who names both accepts just what they were shown.
 import error
 import json { Json }
@@ -60,7 +60,7 @@ fn show_differences(
 ) -> http.Response {
   (version, release) = (versions.in_force(id), releases.find(release_id))
   (earlier, later) = releases.read_both(release_before(version, release), release)
-  list = lists.find(id)
+  list = lists.as_of(id, version.version)
 
   // The report borrows from the releases, so it can only leave `compute` as JSON.
   body = request.compute(() => {
@@ -110,7 +110,7 @@ fn show_impact(_: SignedIn<Credential>, request: Request, id: Int, paging: Pagin
 
 // Counting from the saved codes spares reading each list's own release.
 fn impact(request: Request, later: Hierarchy, waiting: Waiting) -> Impact {
-  list = lists.find(waiting.list_id)
+  list = lists.as_of(waiting.list_id, waiting.version)
   approved = db.all<Text>("""
     select unnest(codes) from {access.versions()}
     where list_id = {waiting.list_id} and version = {waiting.version}
@@ -119,7 +119,7 @@ fn impact(request: Request, later: Hierarchy, waiting: Waiting) -> Impact {
   request.compute(() => {
     counts = differences.count(approved, later, list.rules())
     Impact {
-      list_id: list.id,
+      list_id: waiting.list_id,
       name: list.name,
       version: waiting.version,
       entering_count: counts.entering,
@@ -166,7 +166,11 @@ fn expand_on_release(
   seen: Acceptance,
 ) -> NewVersion {
   release = next_release(id, seen.version, seen.release_id)
-  codes = versions.expanded_codes(request, release.read_hierarchy(), lists.find(id).rules())
+  codes = versions.expanded_codes(
+    request,
+    release.read_hierarchy(),
+    lists.as_of(id, seen.version).rules(),
+  )
   NewVersion { list_id: id, version: seen.version + 1, release_id: release.id, codes }
 }
 
@@ -181,7 +185,7 @@ pub fn check_is_next(edit tx: Tx, list_id: Int, version: Int) {
   if tx.one<Int>(open_amendment(list_id)) is some(id) { fail amendment_open(id) }
 }
 
-fn accept(reviewer: Reviewer, edit tx: Tx, new: NewVersion) -> Created<Saved> {
+pub fn accept(reviewer: Reviewer, edit tx: Tx, new: NewVersion) -> Created<Saved> {
   check_is_next(edit tx, new.list_id, new.version)
   versions.save(reviewer, edit tx, new)
 }

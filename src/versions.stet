@@ -31,12 +31,20 @@ pub data Version is Json, Row {
   term_count: Int,
   reviewer_id: Int,
   approved_at: Moment,
+  amendment_id: Int?,  // The amendment whose approval made it.
 }
 
 // ## Approving
 
-pub data NewVersion { list_id: Int, version: Int, release_id: Int, codes: List<Text> }
-pub data Saved is Json { version: Int }
+pub data NewVersion {
+  list_id: Int,
+  version: Int,
+  release_id: Int,
+  codes: List<Text>,
+  amendment_id: Int? = none,
+}
+
+pub data Saved is Json { version: Int, amendment_id: Int? }
 
 // The codes that a version saves. Its `term_count` is how many there are.
 pub fn expanded_codes(request: Request, release: Hierarchy, definition: [Rule]) -> List<Text> {
@@ -47,10 +55,10 @@ pub fn expanded_codes(request: Request, release: Hierarchy, definition: [Rule]) 
 
 pub fn save(reviewer: Reviewer, edit tx: Tx, new: NewVersion) -> Created<Saved> {
   tx.execute("""
-    insert into {access.writable_versions(reviewer)} (list_id, version, release_id, codes, reviewer_id)
-    values ({new.list_id}, {new.version}, {new.release_id}, {new.codes}::text[], {reviewer.id})
+    insert into {access.writable_versions(reviewer)} (list_id, version, release_id, codes, reviewer_id, amendment_id)
+    values ({new.list_id}, {new.version}, {new.release_id}, {new.codes}::text[], {reviewer.id}, {new.amendment_id})
     """)
-  Created(Saved { version: new.version })
+  Created(Saved { version: new.version, amendment_id: new.amendment_id })
 }
 
 // The revision of the draft that the reviewer saw.
@@ -81,8 +89,7 @@ fn approve(reviewer: Reviewer, edit tx: Tx, draft: ExpandedDraft) -> Created<Sav
 
 // ## Reading
 
-// Returns the version that's in force. Call this before reading the list's rules, which may change
-// until it has one.
+// Returns the version that's in force. Its rules are in `lists.as_of`, and may not be the draft's.
 pub fn in_force(list_id: Int) -> Version {
   latest = db.one<Version>("""
     select * from {access.versions()} where list_id = {list_id} order by version desc limit 1
@@ -120,7 +127,7 @@ fn show_version(_: SignedIn<Credential>, id: Int, version: Int) -> ApprovedList 
 // This reads the saved codes and doesn't expand the rules, so not even a change to this program's
 // way of expanding can alter an approved list.
 fn with_terms(version: Version) -> ApprovedList {
-  list = lists.find(version.list_id)
+  list = lists.as_of(version.list_id, version.version)
   var terms = db.snapshot(tx => {
     releases.use_code_index(edit tx)
 
