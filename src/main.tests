@@ -1202,6 +1202,47 @@ test "the database refuses an approved amendment without its version, and the re
   })
 }
 
+test "a list that a build without amendments took to version 2 reads as it did, and can be amended" {
+  inserts: [Sql] = [
+    "insert into account (name, role) values ('Ann', 'author'), ('Rob', 'reviewer')",
+    "insert into vocabulary (name) values ('Old')",
+    """
+      with added as (
+        insert into release (vocabulary_id, label, term_count)
+        select 1, size, size from generate_series(1, 3) size returning id)
+      insert into term
+      select id, place, 't' || place, 'A term', array_remove(array['t0'], 't' || place)
+      from added, generate_series(0, id - 1) place
+      """,
+    """
+      insert into code_list (name, drafted_on, definition, author_id)
+      values ('All', 1, '\{"rules":[\{"action":"include","scope":"branch","code":"t0"}]}', 2)
+      """,
+    """
+      insert into list_version (list_id, version, release_id, codes, reviewer_id)
+      values (1, 1, 1, array['t0'], 3), (1, 2, 2, array['t0', 't1'], 3)
+      """,
+  ]
+  test_db.run(main, database.Migrations.steps[..21], inserts: inserts, () => {
+    (team, list) = (Team(), "/lists/1")
+    versions = [1, 2].map(version => team.author.get("{list}/versions/{version}"))
+    expect versions.map(reply => codes_at(reply, "terms")) == ["t0", "t0 t1"]
+    expect versions.all(
+      reply => reply.json_at("rules") == rules_json("+t0*") and not reply.contains("amendment_id")
+    )
+    expect codes_at(team.author.get("{list}/differences/3"), "entering") == "t2"
+    expect team.author.get("/releases/3/impact").json_at("items.0")
+      == `{"list_id":1,"name":"All","version":2,"entering_count":1,"leaving_count":0,"idle_rule_count":0}`
+    expect team.statuses(list) == ""
+
+    expect team.approve_amendment(team.propose(list, "+t0* -t1", 2, 3)).int_at("version") == 3
+    expect team.approved_codes(list) == "t0 t2"
+    for at, before in versions {
+      expect team.author.get("{list}/versions/{at + 1}").body == before.body
+    }
+  })
+}
+
 // ## Any history
 // The proofs stop at the database and the routes, so this checks whole histories against a model.
 
@@ -1211,18 +1252,32 @@ type Step =
   | edit_draft(list: u8, release: u8, definition: [DrawnRule; 3])
   | approve(list: u8)
   | accept(list: u8, release: u8)
+  | propose(list: u8, release: u8, kept: u8, added: [DrawnRule; 2])
+  | decide(amendment: u8, decision: Decision)
+
+type Decision = approve | reject | withdraw
 
 type Steps = List<Step> where it.size <= 10
 
-// `approved_on` has the release of each version. Ids count from 1, and these positions from 0.
+// Ids count from 1, and the model's positions from 0.
+data ModelVersion { release: Int, rules: List<Rule> }
+
 data ModelList {
   rules: List<Rule>,
   drafted_on: Int,
   revision: Int = 1,
-  approved_on: List<Int> = [],
+  versions: List<ModelVersion> = [],
 }
 
-type Model { team: Team, releases: List<List<Entry>> = [], lists: List<ModelList> = [] }
+// `shown` is the report as it was first read.
+data ModelAmendment { list: Int, next: ModelVersion, shown: Text, status: Text = "open" }
+
+type Model {
+  team: Team,
+  releases: List<List<Entry>> = [],
+  lists: List<ModelList> = [],
+  amendments: List<ModelAmendment> = [],
+}
 
 fn Model.load(edit self, drawn: DrawnRelease) {
   label = "{@releases.size}"
@@ -1260,7 +1315,7 @@ fn Model.take_step(edit self, step: Step) {
       definition = @rules_for(release, drawn)
       edit list = @lists[at]
       body = draft_fields(at, release, definition).put("revision", list.revision).finish()
-      is_allowed = list.approved_on.is_empty()
+      is_allowed = list.versions.is_empty()
       expect @team.author.put("/lists/{at + 1}", body).status()
         == if is_allowed { 200 } else { 409 }
       if is_allowed {
@@ -1270,59 +1325,128 @@ fn Model.take_step(edit self, step: Step) {
     :approve(which) => {
       at = Int(which) % @lists.size
       edit list = @lists[at]
-      is_allowed = list.approved_on.is_empty()
+      is_allowed = list.versions.is_empty()
       expect @team.approve("/lists/{at + 1}", list.revision).status()
         == if is_allowed { 201 } else { 409 }
-      if is_allowed { list.approved_on.push(list.drafted_on) }
+      if is_allowed {
+        list.versions.push(ModelVersion { release: list.drafted_on, rules: list.rules })
+      }
     }
     :accept(which, onto) => {
       (at, release) = (Int(which) % @lists.size, Int(onto) % @releases.size)
-      edit list = @lists[at]
-      is_allowed = list.approved_on.last() is some(current) and current < release
-      expect accept(@team.reviewer, "/lists/{at + 1}", list.approved_on.size, release + 1).status()
-        == if is_allowed { 201 } else { 409 }
-      if is_allowed { list.approved_on.push(release) }
+      next = @next_version(at, release)
+      expect accept(@team.reviewer, "/lists/{at + 1}", @lists[at].versions.size, release + 1)
+          .status()
+        == if next is none { 409 } else { 201 }
+      if next is some(version) { @lists[at].versions.push(version) }
     }
+    :propose(which, onto, kept, added) =>
+      @propose(Int(which) % @lists.size, Int(onto) % @releases.size, Int(kept) % 4, added)
+    :decide(which, decision) => @decide(Int(which) % @amendments.size, decision)
   }
 }
 
-fn Model.terms(self, list: ModelList, release: Int) -> List<Member> {
-  codes = samples.model_expand(@releases[release], list.rules)
-  @releases[release]
+// The version that accepting this release would give, if that's allowed.
+fn Model.next_version(self, list: Int, release: Int) -> ModelVersion? {
+  current = try @lists[list].versions.last()
+  is_held = @amendments.any(each => each.list == list and each.status == "open")
+  if is_held or release <= current.release { return none }
+  ModelVersion { release, rules: current.rules }
+}
+
+// Keeps some of the rules in force, even if their terms are retired, and adds others.
+fn Model.propose(edit self, list: Int, release: Int, kept: Int, added: [DrawnRule]) {
+  (path, versions) = ("/lists/{list + 1}/amendments", copy @lists[list].versions)
+  unamended = @next_version(list, release) else {
+    expect @team.author.post(path, proposal(versions.size, release + 1, [])).status() == 409
+    return
+  }
+
+  next = ModelVersion {
+    release,
+    rules: unamended.rules.last_items(kept) + @rules_for(release, added),
+  }
+
+  id = @team.author.post(path, proposal(versions.size, release + 1, next.rules)).int_at("id")
+  expect id == @amendments.size + 1
+  @amendments.push(ModelAmendment { list, next, shown: @team.report_of("/amendments/{id}") })
+
+  (report, current) = (@team.reviewer.get("/amendments/{id}"), versions[versions.size - 1])
+  expect codes_at(report, "entering") == @only_in(next, current).join(" ")
+  expect codes_at(report, "leaving") == @only_in(current, next).join(" ")
+  expect report.json_at("idle_rules") == json.encode(@idle_rules(next))
+}
+
+fn Model.decide(edit self, at: Int, decision: Decision) {
+  path = "/amendments/{at + 1}"
+  (reply, expected, status) = match decision {
+    :approve => (@team.approve_amendment(path), 201, "approved")
+    :reject => (@team.reject(path), 200, "rejected")
+    :withdraw => (@team.withdraw(path), 200, "withdrawn")
+  }
+
+  edit amendment = @amendments[at]
+  if amendment.status != "open" {
+    expect refusal(reply) == "409 not_open"
+    return
+  }
+
+  expect reply.status() == expected
+  amendment.status = status
+  if decision == :approve { @lists[amendment.list].versions.push(amendment.next) }
+}
+
+fn Model.terms(self, version: ModelVersion) -> List<Member> {
+  codes = samples.model_expand(@releases[version.release], version.rules)
+  @releases[version.release]
     .filter(entry => codes.has(entry.code))
     .map(entry => Member { code: entry.code, name: entry.name })
 }
 
-// The codes that a list has on one release and not on another.
-fn Model.only_on(self, list: ModelList, release: Int, other: Int) -> List<Text> {
-  shared = samples.model_expand(@releases[other], list.rules)
-  samples.model_expand(@releases[release], list.rules).filter(code => not shared.has(code))
+// The codes that one version has and another doesn't.
+fn Model.only_in(self, version: ModelVersion, other: ModelVersion) -> List<Text> {
+  shared = samples.model_expand(@releases[other.release], other.rules)
+  samples.model_expand(@releases[version.release], version.rules)
+    .filter(code => not shared.has(code))
+}
+
+fn Model.idle_rules(self, version: ModelVersion) -> List<Rule> {
+  version.rules.filter(rule => @releases[version.release].all(entry => entry.code != rule.code))
 }
 
 fn Model.expect_same_lists(self) {
   (client, newest) = (@team.reviewer, @releases.size - 1)
+  for at, amendment in @amendments {
+    expect @team.report_of("/amendments/{at + 1}") == amendment.shown
+  }
+
   var expected_impacts = List<Text>()
   for at, list in @lists {
     path = "/lists/{at + 1}"
-    expect client.get("{path}/draft").json_at("terms") == json.encode(@terms(list, list.drafted_on))
-    for index, release in list.approved_on {
-      (reply, terms) = (client.get("{path}/versions/{index + 1}"), @terms(list, release))
+    expect client.get("{path}/draft").json_at("terms")
+      == json.encode(@terms(ModelVersion { release: list.drafted_on, rules: list.rules }))
+    expect @team.statuses(path)
+      == @amendments.filter(each => each.list == at).map(each => each.status).join(" ")
+    for index, version in list.versions {
+      (reply, terms) = (client.get("{path}/versions/{index + 1}"), @terms(version))
       expect reply.json_at("terms") == json.encode(terms)
         and reply.int_at("term_count") == terms.size
+      expect reply.json_at("rules") == json.encode(version.rules)
     }
 
-    current = list.approved_on.last() else continue
-    expect client.get("{path}/approved").json_at("terms") == json.encode(@terms(list, current))
-    if current == newest { continue }
+    current = list.versions.last() else continue
+    expect client.get("{path}/approved").json_at("terms") == json.encode(@terms(current))
+    if current.release == newest { continue }
 
-    (entering, leaving) = (@only_on(list, newest, current), @only_on(list, current, newest))
+    next = ModelVersion { release: newest, rules: current.rules }
+    (entering, leaving) = (@only_in(next, current), @only_in(current, next))
     report = client.get("{path}/differences/{newest + 1}")
     expect codes_at(report, "entering") == entering.join(" ")
     expect codes_at(report, "leaving") == leaving.join(" ")
-    expect report.json_at("links")
-      == json.encode(samples.model_links(@releases[current], @releases[newest], list.rules))
-    idle = list.rules.filter(rule => @releases[newest].all(entry => entry.code != rule.code))
-    expect report.json_at("idle_rules") == json.encode(idle)
+    expect report.json_at("links") == json.encode(
+      samples.model_links(@releases[current.release], @releases[newest], current.rules)
+    )
+    expect report.json_at("idle_rules") == json.encode(@idle_rules(next))
     expected_impacts.push("List {at} +{entering.size} -{leaving.size}")
   }
 
@@ -1330,8 +1454,10 @@ fn Model.expect_same_lists(self) {
 }
 
 test "lists, versions, reports and impacts agree with the model after every step" (
-  releases: [DrawnRelease; 2],
+  releases: [DrawnRelease; 3],
   definitions: [[DrawnRule; 3]; 2],
+  added: [DrawnRule; 2],
+  decision: Decision,
   steps: Steps,
 ) {
   set_time_limit(120s)
@@ -1339,7 +1465,11 @@ test "lists, versions, reports and impacts agree with the model after every step
     var model = Model { team: Team() }
     for drawn in releases { model.load(drawn) }
     for drawn in definitions { model.draft(drawn) }
+
+    // Few drawn steps are allowed, so each history begins with a version and an amendment to it.
     model.take_step(:approve(0))
+    model.take_step(:propose(0, 1, 2, added))
+    model.take_step(:decide(0, decision))
     model.expect_same_lists()
     for step in steps {
       model.take_step(step)
