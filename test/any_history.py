@@ -75,8 +75,9 @@ def check(schema, history, code_length):
         else:
             (old_id, old_terms), old_size = load(terminologist, f"old {number}", codes, size), size
 
-    call(author, "/lists", {"name": "Old", "release_id": old_id, "rules": RULES})
-    call(reviewer, "/lists/1/approve", {"revision": 1})
+    for name, rules in [("Old", RULES), ("Amended", [])]:
+        list_id = call(author, "/lists", {"name": name, "release_id": old_id, "rules": rules})["id"]
+        call(reviewer, f"/lists/{list_id}/approve", {"revision": 1})
     complaints = []
     total = rows_read_so_far(schema)
 
@@ -105,10 +106,16 @@ def check(schema, history, code_length):
     assert needs(len(new_terms), "/lists/1/versions/2")["terms"] == new_terms
     assert needs(len(old_terms), "/lists/1/versions/1")["terms"] == old_terms
 
-    needs(TERMS, "/lists", {"name": "New", "release_id": new_id, "rules": RULES}, token=author)
-    needs(TERMS, "/lists/2/draft")
-    needs(TERMS, "/lists/2/approve", {"revision": 1})
+    proposal = {"version": 1, "release_id": new_id, "rules": RULES, "reason": "A reason"}
+    needs(TERMS, "/lists/2/amendments", proposal, token=author)
+    needs(TERMS + old_size, "/amendments/1")
+    needs(TERMS, "/amendments/1/approve", {})
     assert needs(len(new_terms), "/lists/2/approved")["terms"] == new_terms
+
+    needs(TERMS, "/lists", {"name": "New", "release_id": new_id, "rules": RULES}, token=author)
+    needs(TERMS, "/lists/3/draft")
+    needs(TERMS, "/lists/3/approve", {"revision": 1})
+    assert needs(len(new_terms), "/lists/3/approved")["terms"] == new_terms
 
     first_page = needs(PAGE, f"{release}/terms")
     needs(PAGE, f"{release}/terms?after={first_page['next']}")

@@ -55,6 +55,19 @@ def accept():
     return reviewer, f"{approved_list()}/accept", encode({"version": 1, "release_id": 2})
 
 
+def propose(rules=FEW):
+    body = {"version": 1, "release_id": 2, "rules": rules, "reason": "A reason"}
+    return author, f"{approved_list()}/amendments", encode(body)
+
+
+def approve_amendment():
+    return reviewer, f"/amendments/{call(*propose())['id']}/approve", encode({})
+
+
+def show_amendment():
+    return reviewer, f"/amendments/{wide_amendment}"
+
+
 def show_draft():
     return reviewer, f"{short_list}/draft"
 
@@ -71,7 +84,8 @@ def show_approved():
     return author, f"{long_list}/approved"
 
 
-OTHERS = [expand, condense, draft, approve, accept, show_draft, show_differences, show_impact, show_approved]
+OTHERS = [expand, condense, draft, approve, accept, propose, approve_amendment,
+          show_amendment, show_draft, show_differences, show_impact, show_approved]
 
 
 def status_of(token, path, body=None):
@@ -84,8 +98,9 @@ def status_of(token, path, body=None):
     return response.status
 
 
-def crowd(what, requests):
-    """Returns a complaint if any of these is refused, when they're all sent at once."""
+def crowd(what, kinds):
+    """Returns a complaint if any request is refused, when one of each of these is sent at once."""
+    requests = list(background.map(lambda kind: kind(), kinds))
     statuses = background.map(lambda request: status_of(*request), requests)
     refusals = collections.Counter(status for status in statuses if status >= 300)
     return [f"{what}: {count} of {len(requests)} got {status}" for status, count in refusals.items()]
@@ -96,10 +111,11 @@ with serving(STET_MEMORY="256M"):
     call(*load())
     call(*load(vocabulary=1))
     short_list, long_list = approved_list(), approved_list(ALL)
+    wide_amendment = call(*propose(ALL))["id"]
 
-    complaints = crowd("load", [load() for _ in range(12)])
+    complaints = crowd("load", [load] * 12)
     for kind in OTHERS:
-        complaints += crowd(kind.__name__, [kind() for _ in range(40)])
-    complaints += crowd("every kind", [kind() for kind in [load, *OTHERS] for _ in range(4)])
+        complaints += crowd(kind.__name__, [kind] * 40)
+    complaints += crowd("every kind", [kind for kind in [load, *OTHERS] for _ in range(4)])
 
 sys.exit("\n".join(complaints) or None)

@@ -2,6 +2,8 @@
 """Holds each kind of write open in the database, as if it were very large, and sends others meanwhile.
 
 It counts the tries that a write takes, which doesn't depend on its size or the machine's speed.
+
+    overlaps.py [unrelated]
 """
 import contextlib
 import http.client
@@ -17,7 +19,7 @@ from service import ADMIN, DATABASE_URL, PORT, account, call, encode, running, s
 
 OTHER_PORT = PORT + 1
 RULES = [{"action": "include", "scope": "branch", "code": "T0"}]
-names = (f"name-{number}" for number in itertools.count())
+names = map("name-{}".format, itertools.count())
 background = ThreadPoolExecutor(100)
 
 
@@ -82,7 +84,25 @@ def accept(list_id=None):
     return Write("list_version", reviewer, f"/lists/{list_id or approved_list()}/accept", body)
 
 
-KINDS = [add_account, replace_token, add_vocabulary, load, draft, edit, delete, approve, accept]
+def propose(list_id=None):
+    body = {"version": 1, "release_id": later, "rules": [], "reason": "A reason"}
+    return Write("amendment", author, f"/lists/{list_id or approved_list()}/amendments", body)
+
+
+def approve_amendment(amendment=None):
+    return Write("list_version", reviewer, f"/amendments/{amendment or propose().add()}/approve", {})
+
+
+def reject(amendment=None):
+    return Write("amendment", reviewer, f"/amendments/{amendment or propose().add()}/reject", {"note": "A note"})
+
+
+def withdraw(amendment=None):
+    return Write("amendment", author, f"/amendments/{amendment or propose().add()}/withdraw", {})
+
+
+DECISIONS = [approve_amendment, reject, withdraw]
+KINDS = [add_account, replace_token, add_vocabulary, load, draft, edit, delete, approve, accept, propose, *DECISIONS]
 
 
 @contextlib.contextmanager
@@ -128,12 +148,12 @@ def unrelated_writes():
     for kind, moment, has_keys in itertools.product(KINDS, ["before", "after"], [False, True]):
         # The load that's held is of the vocabulary that the lists are on.
         held = load(vocabulary=1) if kind is load else kind()
-        others = [other() for other in KINDS]
+        others = list(background.map(lambda other: other(), KINDS))
         with holding(held.table, moment):
             answer = background.submit(held.send, key=has_keys and next(names))
             wait_until_blocked(1)
-            for other in others:
-                succeeds(other.send(key=has_keys and next(names), within=20))
+            for sent in [background.submit(other.send, key=has_keys and next(names), within=20) for other in others]:
+                succeeds(sent.result())
             assert not answer.done()
             before = rows_written()
 
@@ -196,7 +216,7 @@ def shut_out_while_waiting():
 
 def shut_out_while_sending():
     """No kind of write is saved if its token was replaced before the last of its body arrived."""
-    tables = ["account", "vocabulary", "release", "code_list", "list_version"]
+    tables = ["account", "vocabulary", "release", "code_list", "list_version", "amendment"]
     everything = " union all ".join(f"select {table}::text from {schema}.{table}" for table in tables) + " order by 1"
     for kind in KINDS:
         write, shut_out = from_spare_account(kind())
@@ -236,8 +256,14 @@ def rival_writes():
             expected = (204, None) if (first, second) == (edit, delete) else (status, code)
             expect(*expected, first(list_id), second(list_id))
 
-    list_id = approved_list()
-    expect(409, "stale_version", accept(list_id), accept(list_id))
+    for second in [accept, propose]:
+        for first, code in [(accept, "stale_version"), (propose, "amendment_open")]:
+            list_id = approved_list()
+            expect(409, code, first(list_id), second(list_id))
+
+    for first, second in itertools.product(DECISIONS, repeat=2):
+        amendment = propose().add()
+        expect(409, "not_open", first(amendment), second(amendment))
 
     for first, second in itertools.product([draft, edit], repeat=2):
         name = next(names)
@@ -253,6 +279,9 @@ def rival_writes():
 with serving() as schema, running(schema, OTHER_PORT) as other_copy:
     terminologist, author, reviewer = map(account, ["terminologist", "author", "reviewer"])
     earlier, later = load().add(), load(vocabulary=1).add()
+    if sys.argv[1:] == ["unrelated"]:
+        sys.exit("\n".join(unrelated_writes()) or None)
+
     rival_writes()
     assert not (saved := list(shut_out_while_sending())), saved
     shut_out_while_waiting()
@@ -260,12 +289,9 @@ with serving() as schema, running(schema, OTHER_PORT) as other_copy:
     crowd_of_loads([load(label="Held", size=10_001) for _ in range(20)])
     crowd_of_loads([load(label="Held", size=10_000) for _ in range(20)])
     held_up_load(other_copy)
-    complaints = list(unrelated_writes())
 
 for connections in [5, 8, 16]:
     with serving(SQL_POOL=str(connections)) as schema:
         terminologist, author, reviewer = map(account, ["terminologist", "author", "reviewer"])
         earlier, later = load().add(), load(vocabulary=1).add()
         crowds_of_every_size()
-
-sys.exit("\n".join(complaints) or None)
