@@ -48,15 +48,8 @@ data Amendment is Json, Row {
   note: Text?,
 }
 
-fn without_rules() -> sql.Rows<Amendment> {
-  """
-    select id, list_id, version, release_id, reason, author_id, status, closed_by, note
-    from {access.amendments()}
-    """
-}
-
 fn find(id: Int) -> Amendment {
-  error.found(db.one<Amendment>("select * from {without_rules()} where id = {id}"))
+  error.found(db.one<Amendment>("select * from {access.amendments()} where id = {id}"))
 }
 
 fn Amendment.read_rules(self) -> List<Rule> {
@@ -110,8 +103,8 @@ fn Amendment.check_open(self) {
 
 // Locks the amendment's list, and fails unless the amendment is still open once it has that lock.
 pub fn lock_open(edit tx: Tx, id: Int) {
-  _ = access.lock_list(edit tx, error.found(tx.find<Amendment>(without_rules(), id)).list_id)
-  error.found(tx.find<Amendment>(without_rules(), id)).check_open()
+  _ = access.lock_list(edit tx, error.found(tx.find<Amendment>(access.amendments(), id)).list_id)
+  error.found(tx.find<Amendment>(access.amendments(), id)).check_open()
 }
 
 data Closed is Json, Row { id: Int, status: Status }
@@ -187,7 +180,7 @@ fn list_amendments(
   paging: Paging,
 ) -> Page<Amendment> {
   lists.check_exists(edit tx, id)
-  tx.page<Amendment>(without_rules().where("list_id = {id}"), "id", paging.page())
+  tx.page<Amendment>(access.amendments().where("list_id = {id}"), "id", paging.page())
 }
 
 data Report is Json {
