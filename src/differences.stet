@@ -320,7 +320,7 @@ pub fn moves(inside: Hierarchy, outside: Hierarchy, definition: [Rule], way: Way
   found
 }
 
-spec fn is_explained(
+pub spec fn is_explained(
   inside: Hierarchy,
   outside: Hierarchy,
   definition: [Rule],
@@ -528,7 +528,7 @@ fn links_only_in(
     + blamed(here, there, definition, :exclude, listed_there)
 }
 
-spec fn is_blamed(
+pub spec fn is_blamed(
   here: Hierarchy,
   there: Hierarchy,
   definition: [Rule],

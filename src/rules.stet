@@ -159,10 +159,43 @@ proof fn covers_path(release: Hierarchy, rule: Rule, path: [Size], step: Int) {
 
 // ## Comparing definitions
 
-fn Rule.sort_key(self) -> (Str, Str, Str) { (@code[..], @action.name, @scope.name) }
+// Rules are in alphabetical order of code, then action, then scope.
+pub spec fn Rule.is_before(self, other: Rule) -> Bool {
+  if @code != other.code { return @code < other.code }
+  if @action != other.action { return @action == :exclude }
+  @scope == :branch and other.scope == :term
+}
 
-// The rules that `other` lacks, once each and in order of code, then action, then scope.
+// Whether these are the rules that `other` lacks, once each and in order.
+pub spec fn are_only_in(own: [Rule], other: [Rule], found: [Rule]) -> Bool {
+  (every rule: Rule { found.has(rule) == (own.has(rule) and not other.has(rule)) })
+    and every i in 0..found.size {
+      every j in 0..i { found[j].is_before(found[i]) }
+    }
+}
+
+// Whether this is the index of the first rule of this action that covers the term, or else
+// `rules.size`.
+pub spec fn is_first_covering(
+  release: Hierarchy,
+  rules: [Rule],
+  action: Action,
+  at: Int,
+  first: Int,
+) -> Bool {
+  0 <= first <= rules.size
+    and (first == rules.size
+      or (rules[first].action == action and covers(release, rules[first], at)))
+    and every index in 0..first {
+      not (rules[index].action == action and covers(release, rules[index], at))
+    }
+}
+
+fn Rule.sort_key(self) -> (Str, Bool, Bool) { (@code[..], @action == :include, @scope == :term) }
+
 pub fn only_in(own: [Rule], other: [Rule]) -> List<Rule> {
+  claim are_only_in(own, other, result)
+
   in_other = Set.of(other)
   var found = own.filter(rule => not in_other.has(rule))
   found.sort_by(rule => rule.sort_key())
@@ -173,6 +206,13 @@ pub fn only_in(own: [Rule], other: [Rule]) -> List<Rule> {
 // For each term, the index of the first rule of this action and scope that names it, or else
 // `rules.size`.
 fn first_naming(release: Hierarchy, rules: [Rule], action: Action, scope: Scope) -> List<Size> {
+  claim result.size == release.terms.size
+  claim every at, term in release.terms {
+    result[at] <= rules.size
+      and (result[at] == rules.size or rules[result[at]] == Rule { action, scope, code: term.code })
+      and every index in 0..result[at] { rules[index] != Rule { action, scope, code: term.code } }
+  }
+
   var first: List<Size> = List.filled(release.terms.size, rules.size)
   for index, rule in reverse rules {
     if rule.action == action and rule.scope == scope and release.find(rule.code) is some(at) {
@@ -183,17 +223,48 @@ fn first_naming(release: Hierarchy, rules: [Rule], action: Action, scope: Scope)
   first
 }
 
-// For each term, the index of the first rule of this action that covers it, or else `rules.size`.
-// It carries one index down each link, since many terms may be beneath the same many rules.
+// This carries one index down each link, since many terms may be beneath the same many rules.
 pub fn first_covering(release: Hierarchy, rules: [Rule], action: Action) -> List<Size> {
+  claim result.size == release.terms.size
+  claim every at in 0..result.size { is_first_covering(release, rules, action, at, result[at]) }
+
   by_top = first_naming(release, rules, action, :branch)
   var by_branch = List<Size>()
   for at, term in release.terms {
+    invariant by_branch.size == at
+    invariant every done in 0..at {
+      is_first_branch(release, rules, action, done, by_branch[done])
+    }
+
     var first = by_top[at]
-    for parent in term.parents { first = min(first, by_branch[parent]) }
+    for index, parent in term.parents {
+      invariant first <= by_top[at]
+        and every above in term.parents[..index] { first <= by_branch[above] }
+      invariant first == rules.size
+        or (first < rules.size and is_branch_over(release, rules[first], action, at))
+
+      first = min(first, by_branch[parent])
+    }
+
     by_branch.push(first)
   }
 
   by_name = first_naming(release, rules, action, :term)
   List.filled_by(release.terms.size, at => min(by_branch[at], by_name[at]))
+}
+
+spec fn is_branch_over(release: Hierarchy, rule: Rule, action: Action, at: Int) -> Bool {
+  rule.action == action and rule.scope == :branch and covers(release, rule, at)
+}
+
+spec fn is_first_branch(
+  release: Hierarchy,
+  rules: [Rule],
+  action: Action,
+  at: Int,
+  first: Int,
+) -> Bool {
+  0 <= first <= rules.size
+    and (first == rules.size or is_branch_over(release, rules[first], action, at))
+    and every index in 0..first { not is_branch_over(release, rules[index], action, at) }
 }
