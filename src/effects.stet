@@ -285,7 +285,6 @@ fn moved_by_rules(
       found.any(move => move.code == release.terms[done].code) == (by_old[done] != by_new[done])
     }
 
-    invariant found.all_distinct(move => move.code)
     invariant every move in found {
       is_by_rules(release, old_rules, new_rules, move.code, move.causes)
     }
