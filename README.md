@@ -2,7 +2,8 @@
 
 An HTTP service on Postgres that keeps lists of medical terms, over vocabularies in which a term can
 have several parents. It expands a definition into its terms, condenses hand-picked codes into a few
-rules, and shows a reviewer what a new release would do to each list, and why.
+rules, and shows a reviewer what a new release would do to each list, and why. An author can amend
+an approved list's rules for that release, if a reviewer approves.
 
 ## Running it
 Build it with `stet build`. It needs Postgres 14 or later, and creates its own tables.
@@ -18,10 +19,15 @@ is 16 by default. Loads always leave some for other writes, if there are at leas
 Account 1, the first admin, signs in by `ADMIN_TOKEN` alone. To replace that token, change the
 setting and restart every copy of the server.
 
+A build from before amendments would give every version its draft's rules. So it won't start on a
+database that this one has opened. Stop any that's still serving before the first amendment.
+
 Large requests take turns, so that they fit in the machine's memory, or in `STET_MEMORY` if that's
 set. With 4 GB and releases of a million terms, that's one load at a time, and one report.
 
 ## Limits
+- An approved list's rules change only with a later release. A mistake in them can't be amended
+  until one is loaded.
 - Admins are trusted. An admin sees each token that they hand out, and so could act as both the
   author of a list and its reviewer.
 - An account has no limit of its own. Turns go in order of arrival, so one account that sends many
@@ -68,6 +74,19 @@ This uses curl and python3, on a new database.
     call "$rob" /lists/1/accept '{"version": 1, "release_id": 2}'
     call "$ann" /lists/1/approved
 
+    call "$tess" /vocabularies/1/releases '{"label": "2028", "terms": [
+      {"code": "FX", "name": "Fracture"}, {"code": "LES", "name": "Bone lesion"},
+      {"code": "RIB", "name": "Rib fracture", "parents": ["FX"]},
+      {"code": "DENT", "name": "Tooth fracture", "parents": ["FX"]}]}'
+
+    # DENT would enter, so Ann proposes a rule that keeps it out.
+    call "$ann" /lists/1/amendments '{"version": 2, "release_id": 3, "reason": "Bones only", "rules": [
+      {"action": "include", "scope": "branch", "code": "FX"},
+      {"action": "exclude", "scope": "branch", "code": "LES"},
+      {"action": "exclude", "scope": "term", "code": "DENT"}]}'
+    call "$rob" /amendments/1
+    call "$rob" /amendments/1/approve '{}'
+
 ## Routes
 An account is a `reader`, a `terminologist`, an `author`, a `reviewer` or an `admin`. Any of them
 may use a route that has no role here.
@@ -92,6 +111,12 @@ may use a route that has no role here.
 | `GET /releases/:id/impact` | | Counts the terms that would enter and leave each approved list |
 | `GET /lists/:id/differences/:release_id` | | Shows each of those terms, with its `causes`, and all `links` responsible |
 | `POST /lists/:id/accept` | reviewer | Accepts the report that has this `version` and `release_id` |
+| `POST /lists/:id/amendments` | author | Proposes all the new `rules` for a later `release_id`, with the `version` in force and a `reason` |
+| `GET /lists/:id/amendments` | | Shows a list's amendments, oldest first |
+| `GET /amendments/:id` | | Shows one with its `rules`, and a report against the version that it amends |
+| `POST /amendments/:id/approve` | reviewer | Makes its release and rules the next `version`, which shows its `amendment_id` |
+| `POST /amendments/:id/reject` | reviewer | Closes it, with a `note` |
+| `POST /amendments/:id/withdraw` | author | Closes it |
 
 - A rule's `action` is `include` or `exclude`. Its `scope` is `term`, or `branch` for the term and
   everything beneath it. The order of rules doesn't matter, and an exclusion always wins.
@@ -99,6 +124,16 @@ may use a route that has no role here.
   `child` and `parent`, and the `action` of the branch that it leads into.
 - A term's `causes` have one link for each parent that it came or went by. The report's `links` has
   every link that's responsible for any term, in the same form, in order of `child` and then `parent`.
+- An amendment's `status` is `open`, and then `approved`, `rejected` or `withdrawn`, after which those
+  routes get 409, `not_open`. While it's open, the list's impact rows have its `amendment_id`, and
+  other proposals and acceptances get 409, `amendment_open`. A reason or a note has 1 to 2,000
+  characters.
+- An amendment's report has `rules_added` and `rules_removed`, in order of `code`, `action` and
+  `scope`, and the new rules' `idle_rules`. `entering` and `leaving` have the terms that approving
+  would move. `kept_in` and `kept_out` have those that only the release alone would move.
+- A term that the release alone would move the same way has the usual `causes`, and `links` is for
+  just those terms. Any other has a `rule_added` if only the new rules include it or only they
+  exclude it, and then a `rule_removed` if only the old do. Each gives the first rule that does so.
 - A reply with `items` is a page of up to 100. Pass its `next` as `after` for the following one.
 - A refusal has an `error`, and may have a `code` and the `terms` at fault. A write that's repeated
   with the same `Idempotency-Key` header is done once, except that a token is always replaced.
@@ -124,14 +159,23 @@ These are proved for every hierarchy and definition, of each calculation that re
   and no other, once each and in order of child and then parent.
 - An impact's counts of terms that enter and leave are the sizes of that list's differences, given
   the codes that were worked out for its version.
+- An amendment's `entering` and `leaving` are just the terms by which the codes that are worked out
+  for its version differ from those for the one before. Every other term that the release alone would
+  move is in `kept_in` or `kept_out`, and those have no others. Each is given once, in order of code.
+- A term that the release alone would move the same way has causes of which all the above holds, and
+  `links` has just the links that can be blamed for those terms. Any other has the first new rule, and
+  then the first old one, by which only those rules include it or exclude it.
+- `rules_added` and `rules_removed` have just the rules that one side lacks, once each and in order.
 
 These are proved of every route, including any that's added later:
 - Each but `/healthz` needs a signed-in caller. Telling who that is, and their role, is only tested.
 - A version is saved only after a check of that list's draft or its latest version, in the same
   transaction. That it's the right one of those checks, and what each refuses, is only tested.
-- A version is saved only after its list is locked, in the same transaction. A draft or a release is
-  written only after a lock too. That those are the right locks, and that each comes before the
-  checks that it protects, is only tested.
+- A version is saved only after its list is locked, in the same transaction. A draft, an amendment or
+  a release is written only after a lock too. That those are the right locks, and that each comes
+  before the checks that it protects, is only tested.
+- The function that closes an amendment is called only after a check of that amendment, in the same
+  transaction. What that check refuses is only tested.
 
 These are checked at run time, and tested:
 - The database commits a release only with as many terms as it says it has. After that it refuses to
@@ -140,28 +184,34 @@ These are checked at run time, and tested:
 - It refuses to give account 1 a stored token.
 - It refuses a version that has no reviewer, a first version that isn't on its draft's release, and
   any other that isn't on a later release of the same vocabulary.
+- It refuses a second open amendment to a list, and a version of a list that has one open.
+- It refuses to edit or remove an amendment, or to close one twice or as the wrong role. It commits an
+  approval only with its version, on the amendment's release.
 - Expanding a release, or reading a version, fails with 500 if any of its terms is missing.
 
 No proof sees what a SQL statement does, so the rest is only tested:
 - That a release comes back from the database as it was stored, and that the routes pass the right
   release and rules to those calculations, and save or send their answers. Generated histories of
-  loads, edits, approvals and acceptances are compared with a model after every step.
+  loads, edits, approvals, acceptances and amendments are compared with a model after every step.
+- That each version keeps its own rules, that an amendment's report stays the same, and that lists
+  from before amendments read as they did.
 - That a release is refused for a cycle only if it has one, and which rules a report calls idle.
 - That a report's time and memory go by the size of its releases, even if many terms are beneath
-  the same many changed links.
+  the same many changed links or rules.
 - That a condensed definition is short: never longer than the list, the shortest on small trees,
   and no longer than an author's own for one branch less some kinds, with or without its headings.
 - That a version gives the terms that were approved, in order of code, with its own release's names.
 - That a version is as quick to read on a release that's just been loaded as on an old one. No route
-  reads many more terms than it needs, even if Postgres's statistics are missing or old, though a
-  search by `name` or `parent` may read its whole release. These tests need psql and Postgres 15 or
-  later.
+  reads many more of the newest release's terms than it needs, even if Postgres's statistics are
+  missing or old, though a search by `name` or `parent` may read its whole release. Work on a small
+  earlier release may read the newer ones too, until those statistics are gathered again. These tests
+  need psql and Postgres 15 or later.
 - That each write takes its one role. The test finds the routes itself, so it tries new ones too.
 - That only an account's newest token signs in, after any replacements and changes of `ADMIN_TOKEN`,
   also on tables in which an earlier build gave account 1 a token.
 - That a write is refused if its token is replaced while it's being sent or waiting its turn.
 - Races between loads, authors and reviewers, also on two copies of the server, and crashes while
-  loading or accepting a release.
+  loading or accepting a release, or approving an amendment.
 - That no write waits for an unrelated one or is redone because of it, that a crowd of loads keeps
   nobody else waiting, and that a vocabulary's releases stay in the order that was seen.
 - That a crowd of large requests all succeed, on a server whose memory holds only a few of them.
@@ -171,7 +221,8 @@ No proof sees what a SQL statement does, so the rest is only tested:
 other requests take 2 to 9 s, since each reads the releases that it needs.
 
 `slow/largest_reports.sh` replaces every term, so that a report has 4 million `links`. That takes
-about 10 s, and 2.1 GB if the codes are short.
+about 10 s, and 2.1 GB if the codes are short. It also has an amendment replace 2 million rules, whose
+report takes 15 to 30 s.
 
 `slow/busy_day.sh` times large loads beside approvals, acceptances and small loads. They take about
 as long as they do alone.

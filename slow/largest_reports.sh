@@ -1,5 +1,5 @@
 #!/bin/sh
-# Reads the reports that have the most links and the most bytes. It takes about three minutes, and
+# Reads the reports that have the most links, bytes and rules. It takes about six minutes, and
 # 10 GB, mostly for Python to check them. Run it from the project's top, after a build.
 set -e
 export PROGRAM="${PROGRAM:-$PWD/tmp/main}" PORT="${PORT:-8123}"
