@@ -222,7 +222,7 @@ other requests take 2 to 9 s, since each reads the releases that it needs.
 
 `slow/largest_reports.sh` replaces every term, so that a report has 4 million `links`. That takes
 about 10 s, and 2.1 GB if the codes are short. It also has an amendment replace 2 million rules, whose
-report takes 15 to 30 s.
+report takes 10 to 15 s.
 
 `slow/busy_day.sh` times large loads beside approvals, acceptances and small loads. They take about
 as long as they do alone.
