@@ -1,7 +1,11 @@
 # Notes
 
 ## Open questions
-None.
+- Should `prefer_branches` ever change which terms a list has today? Its ticket makes every `term`
+  rule a `branch`, but that can break rule 3. With HIP and RIB under FX, picking FX alone would bring
+  in both. Excluding a heading as a branch would take out the picks beneath it. So rule 3 is kept, and
+  just those rules stay `term`. The cost is that a later child of such a picked term doesn't enter by
+  that rule. Extra exclusions could make it a branch, but the ticket forbids adding a rule.
 
 ## Rules that must always hold
 1. A list has every term that its rules include and don't exclude, and no other.
@@ -29,6 +33,8 @@ None.
     names and rules.
 15. A list has at most one open amendment. An amendment is never edited, it's closed only once, and
     its report stays the same for good.
+16. Preferring branches never adds, drops or reorders a rule, and changes no action or code.
+17. Without `prefer_branches`, condensing gives just what it gave before there was that option.
 
 ## Other rules
 - An exclusion wins even over a rule that includes the term by name.
@@ -82,6 +88,11 @@ None.
 - A list stays on its release until a reviewer accepts another, even if no term would move. A
   release's differences are accepted all together, unless an amendment changes them.
 - A condensed definition is exact on the release that it was made for. It should be short, but
-  needn't be the shortest possible. A term is written as a branch only if that saves rules. On a
-  very deep or tangled hierarchy, the search for branches stops after a fixed amount of work, and
-  the definition is longer but still exact.
+  needn't be the shortest possible. On a very deep or tangled hierarchy, the search for branches stops
+  after a fixed amount of work, and the definition is longer but still exact.
+- Without `prefer_branches`, an included term is written as a branch only if that saves rules. With or
+  without it, an excluded term is written as a branch, even if it has nothing beneath it, unless
+  something beneath it was picked.
+- With `prefer_branches`, an included term is written as a branch if everything beneath it was picked
+  or is excluded by another rule. Each rule is judged by itself, so one that has to stay `term` holds
+  back no other.
