@@ -50,6 +50,24 @@ test "a term is excluded alone if something beneath it is picked" {
     == "+fracture* -pathological"
 }
 
+test "an excluded term is a branch, even if it has nothing beneath it" {
+  expect condensed("FX; ANK FX; DENT FX; HIP FX; RIB FX", "FX ANK HIP RIB") == "+FX* -DENT*"
+}
+
+test "an exclusion is for a single term only if something beneath it is picked" (
+  drawn: DrawnRelease,
+  picks: [Bool; 9],
+) {
+  entries = drawn.entries()
+  release = Hierarchy.of(entries)
+  is_picked = picks[..release.terms.size]
+  picked = samples.flagged(release, is_picked)
+  for rule in condense(release, is_picked).filter(each => each.action == :exclude) {
+    expect (rule.scope == :term)
+      == picked.any(code => samples.model_is_within(entries, code, rule.code))
+  }
+}
+
 test "one branch from elsewhere excludes terms that are scattered through the list" {
   outline = """
     top; fracture top; open top; arm fracture; leg fracture; rib fracture;
