@@ -7,7 +7,7 @@ import ./rules { Rule }
 const search_links = 100_000_000
 
 // Returns a short definition that expands to exactly these codes, or none if one isn't a term.
-pub fn of_codes(release: Hierarchy, codes: [Code]) -> List<Rule>? {
+pub fn of_codes(release: Hierarchy, codes: [Code], prefers_branches: Bool) -> List<Rule>? {
   claim (result is not none) == codes.all(code => release.find(code) is not none)
   claim if result is some(definition) {
     every code: Text {
@@ -24,7 +24,8 @@ pub fn of_codes(release: Hierarchy, codes: [Code]) -> List<Rule>? {
     is_picked[try release.find(code)] = true
   }
 
-  condense(release, is_picked)
+  definition = condense(release, is_picked)
+  if prefers_branches { widened(release, definition) } else { definition }
 }
 
 fn condense(release: Hierarchy, is_picked: [Bool], max_links: Int = search_links) -> List<Rule> {
@@ -120,4 +121,30 @@ proof fn spares_flagged(release: Hierarchy, flags: [Bool], rule: Rule, at: Int) 
   } by {
     spares_flagged(release, flags, rule, parent)
   }
+}
+
+// ## Preferring branches
+
+// Makes each rule for a term a rule for its branch, unless that would change which terms are
+// listed.
+fn widened(release: Hierarchy, definition: [Rule]) -> List<Rule> {
+  is_included = rules.covered(release, definition, :include)
+  is_excluded = rules.covered(release, definition, :exclude)
+
+  // An exclusion always wins, so only a term that no rule covers can be brought in.
+  would_bring_in = release.with_ancestors(
+    List.filled_by(release.terms.size, at => not is_included[at] and not is_excluded[at])
+  )
+  would_take_out = release.with_ancestors(
+    List.filled_by(release.terms.size, at => is_included[at] and not is_excluded[at])
+  )
+
+  definition.map(rule => {
+    would_move = if rule.action == :include { would_bring_in[..] } else { would_take_out[..] }
+    if release.find(rule.code) is some(top) and would_move[top] {
+      rule
+    } else {
+      Rule { ..rule, scope: :branch }
+    }
+  })
 }

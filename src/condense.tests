@@ -158,3 +158,51 @@ test "in a tree, no definition is shorter" (parents: [u8; 7], picks: [Bool; 7]) 
   expect size == 0
     or not can_define(entries, samples.flagged(release, picks), [], choices, size - 1)
 }
+
+// ## Preferring branches
+
+fn preferred(outline: Str, codes: Str) -> Text {
+  picks = codes.words().map(word => samples.code(word))
+  samples.written(of_codes(samples.outlined(outline), picks, true) else panic("they're all terms"))
+}
+
+test "a term stays single if its branch would bring in one that wasn't picked" {
+  expect preferred("FX; HIP FX; RIB FX; SPRAIN", "FX SPRAIN") == "+FX +SPRAIN*"
+  expect preferred("FX; HIP FX; NECK HIP; BASE NECK", "HIP NECK") == "+HIP +NECK"
+}
+
+test "an excluded term stays single if its branch would take out one that was picked" {
+  expect preferred("FX; ANK FX; HIP FX; RIB FX", "ANK HIP RIB") == "+FX* -FX"
+}
+
+test "a term becomes a branch if what's beneath it is picked, or excluded by any rule" {
+  fractures = "FX; ANK FX; HIP FX; RIB FX; TOE FX; JAW"
+  expect preferred("{fractures}; DENT FX JAW", "FX ANK HIP RIB TOE JAW DENT") == "+FX* +JAW*"
+  expect preferred("{fractures}; DENT FX JAW; ROOT DENT", "FX ANK HIP RIB TOE JAW ROOT")
+    == "+FX* +JAW* -DENT"
+}
+
+// Tries each rule as a branch by itself, and keeps that if the same terms are listed.
+fn model_widened(entries: [Entry], definition: [Rule]) -> List<Rule> {
+  listed = samples.model_expand(entries, definition)
+  List.filled_by(definition.size, at => {
+    var tried = copy definition
+    tried[at].scope = :branch
+    if samples.model_expand(entries, tried) == listed { tried[at] } else { definition[at] }
+  })
+}
+
+test "preferring branches widens just the rules that it can, and the definition stays exact" (
+  drawn: DrawnRelease,
+  picks: [Bool; 9],
+) {
+  entries = drawn.entries()
+  release = Hierarchy.of(entries)
+  picked = samples.flagged(release, picks[..release.terms.size])
+  codes = picked.map(code => samples.code(code))
+  plain = of_codes(release, codes, false) else panic("they're all terms")
+  definition = of_codes(release, codes, true) else panic("they're all terms")
+  expect plain == condense(release, picks[..release.terms.size])
+  expect definition == model_widened(entries, plain)
+  expect samples.model_expand(entries, definition) == picked
+}

@@ -25,7 +25,7 @@ pub data Definition { rules: List<Rule> }
 pub Definition is Json { is_saved = true }
 
 data Expansion is Json { terms: List<Member> }
-data Picks is Json { codes: List<Code> }
+data Picks is Json { codes: List<Code>, prefer_branches: Bool = false }
 
 fn expand(_: SignedIn<Credential>, request: Request, id: Int, definition: Definition) -> Expansion {
   release = releases.find(id).read_hierarchy()
@@ -35,7 +35,7 @@ fn expand(_: SignedIn<Credential>, request: Request, id: Int, definition: Defini
 
 fn condense_codes(_: SignedIn<Credential>, request: Request, id: Int, picks: Picks) -> Definition {
   release = releases.find(id).read_hierarchy()
-  condensed = request.compute(() => condense.of_codes(release, picks.codes))
+  condensed = request.compute(() => condense.of_codes(release, picks.codes, picks.prefer_branches))
   Definition { rules: condensed else fail unknown_codes(release.unknown(picks.codes)) }
 }
 

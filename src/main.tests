@@ -7,6 +7,7 @@ import server/access_test { Customer }
 import server/db { Schema }
 import server/scenarios { Reply, TestClient, anonymous, as_user }
 import server/test_db
+import ./definitions { Definition }
 import ./hierarchy { Entry }
 import ./rules { Member, Rule }
 import ./samples { DrawnRelease, DrawnRule }
@@ -376,6 +377,58 @@ test "a hand-picked list is condensed to rules that expand to it again" {
   })
 }
 
+const flat_fractures: Str = "FX; ANK FX; DENT FX; HIP FX; RIB FX; TOE FX"
+
+// `option` is the JSON to send as `prefer_branches`, if any.
+fn condense(client: TestClient, release: Int, codes: Str, option: Str? = none) -> Reply {
+  var body = "\{\"codes\":{json.encode(codes.words().list())}"
+  if option is some(value) { body.add(",\"prefer_branches\":{value}") }
+  client.post("/releases/{release}/condense", body + "}")
+}
+
+test "preferring branches changes only the scope of rules, and saves nothing" {
+  with_server(() => {
+    team = Team()
+    flat = team.load("Flat", flat_fractures)
+    sprain = team.load("Sprain", "{flat_fractures}; SPRAIN")
+    jaw = team.load("Jaw", "FX; ANK FX; DENT FX JAW; HIP FX; RIB FX; TOE FX; JAW")
+    before = every_row()
+    for (release, codes, plain, preferred) in [
+      (flat, "HIP RIB", "+HIP +RIB", "+HIP* +RIB*"),
+      (sprain, "FX ANK HIP RIB TOE SPRAIN", "+FX* -DENT* +SPRAIN", "+FX* -DENT* +SPRAIN*"),
+      (jaw, "FX ANK HIP RIB TOE JAW", "+FX* -DENT* +JAW", "+FX* -DENT* +JAW*"),
+      (flat, "FX ANK DENT HIP RIB TOE", "+FX*", "+FX*"),
+      (flat, "", "", ""),
+
+      // As branches, the rules for FX would change the list.
+      (flat, "FX HIP", "+FX +HIP", "+FX +HIP*"),
+      (flat, "ANK DENT HIP RIB TOE", "+FX* -FX", "+FX* -FX"),
+    ] {
+      expect condense(team.author, release, codes).body == rules_body(plain)
+      expect condense(team.author, release, codes, "false").body == rules_body(plain)
+      expect condense(team.author, release, codes, "true").body == rules_body(preferred)
+    }
+
+    expect every_row() == before
+  })
+}
+
+test "anyone who is signed in may prefer branches, by true or false alone" {
+  with_server(() => {
+    release = Team().load("2026", flat_fractures)
+    reader = add_account(:reader)
+    expect condense(reader, release, "HIP", "true").body == rules_body("+HIP*")
+    expect condense(anonymous(), release, "HIP", "true").status() == 401
+    expect condense(reader, 9, "HIP", "true").status() == 404
+
+    mistyped = condense(reader, release, "HIP NOPE", "true")
+    expect refusal(mistyped) == "422 unknown_code" and mistyped.json_at("terms") == `["NOPE"]`
+    for option in [`"yes"`, `"true"`, `""`, "1", "0", "null", "[]", `{}`] {
+      expect condense(reader, release, "HIP", option).status() == 400
+    }
+  })
+}
+
 // ## Drafts
 
 fn list_fields(name: Str, release: Int, definition: Str) -> json.Writer {
@@ -649,6 +702,30 @@ test "a reviewer sees what a release would change, and the list changes only whe
     expect team.approved_codes(list) == "fracture rib toe"
     expect codes_at(team.author.get("{list}/versions/1"), "terms") == "fracture hip rib"
     expect team.author.get("{list}/versions").int_at("items.1.release_id") == second
+  })
+}
+
+// Approves a list on release 1, from the rules in this reply.
+fn Team.publish_condensed(self, name: Str, condensed: Reply) -> Text {
+  @publish(name, 1, samples.written(json.decode<Definition>(condensed.body).rules))
+}
+
+test "a new kind of a picked term enters the list only if branches were preferred" {
+  with_server(() => {
+    team = Team()
+    first = team.load("2026", flat_fractures)
+    branches = team.publish_condensed("Branches", condense(team.author, first, "HIP RIB", "true"))
+    terms = team.publish_condensed("Terms", condense(team.author, first, "HIP RIB"))
+    expect team.approved_codes(branches) == "HIP RIB" and team.approved_codes(terms) == "HIP RIB"
+    second = team.load("2027", "{flat_fractures}; NECK HIP; HEEL ANK")
+
+    report = team.reviewer.get("{branches}/differences/{second}")
+    to_hip = `{"change":"link_added","child":"NECK","parent":"HIP","action":"include"}`
+    expect codes_at(report, "entering") == "NECK" and codes_at(report, "leaving") == ""
+    expect report.json_at("entering.0.causes") == `[{"change":"term_added"},` + to_hip + "]"
+
+    unmoved = team.reviewer.get("{terms}/differences/{second}")
+    expect codes_at(unmoved, "entering") == "" and codes_at(unmoved, "leaving") == ""
   })
 }
 
