@@ -93,7 +93,16 @@ def check_condense(token, release_id, release, picked, most_rules):
     rules = call(token, f"/releases/{release_id}/condense", {"codes": sorted(picked)})["rules"]
     print(f"          {len(picked):,} codes became {len(rules):,} rules")
     assert expand(release, rules) == picked and len(rules) <= most_rules
+    check_preferring_branches(token, release_id, release, picked, rules)
     return rules
+
+
+def check_preferring_branches(token, release_id, release, picked, plain):
+    rules = call(token, f"/releases/{release_id}/condense", {"codes": sorted(picked), "prefer_branches": True})["rules"]
+    at_risk = {"include": release.keys() - picked - covered(release, plain, "exclude"), "exclude": picked}
+    above = {action: reached(terms, release.get) for action, terms in at_risk.items()}
+    assert rules == [r if r["code"] in above[r["action"]] else {**r, "scope": "branch"} for r in plain]
+    assert expand(release, rules) == picked
 
 
 def check_report(report, rules, earlier, later, before, after):

@@ -1,12 +1,20 @@
 #!/usr/bin/env python3
-"""Checks that the built server takes back the longest definitions that it condenses."""
+"""Checks that the built server takes back the longest definitions that it condenses.
+
+    longest_definition.py [branches]
+"""
+import sys
+
 from service import account, call, serving
+
+# This makes rules longer, since "branch" has more letters than "term".
+OPTION = {"prefer_branches": True} if sys.argv[1:] == ["branches"] else {}
 
 
 def round_trip(terms, picked):
     label = str(len(call(author, "/vocabularies/1/releases")["items"]))
     release_id = call(terminologist, "/vocabularies/1/releases", {"label": label, "terms": terms})["id"]
-    definition = call(author, f"/releases/{release_id}/condense", {"codes": picked})
+    definition = call(author, f"/releases/{release_id}/condense", {"codes": picked, **OPTION})
     expanded = call(author, f"/releases/{release_id}/expand", definition)
     assert [term["code"] for term in expanded["terms"]] == sorted(picked)
     call(author, "/lists", {"name": label, "release_id": release_id, **definition})
