@@ -107,11 +107,21 @@ pub spec fn Hierarchy.holds_ancestors(self, flags: [Bool]) -> Bool {
   }
 }
 
+// Whether each term that's in `raised` but not in `flags` has a child in `raised`.
+pub spec fn Hierarchy.adds_only_parents(self, flags: [Bool], raised: [Bool]) -> Bool {
+  flags.size == @terms.size and raised.size == @terms.size and every at in 0..raised.size {
+    if raised[at] and not flags[at] {
+      any child, term in @terms { raised[child] and term.parents.has(at) }
+    }
+  }
+}
+
 // Flags the terms that are flagged, and those that have a flagged term beneath them.
 pub fn Hierarchy.with_ancestors(self, flags: [Bool]) -> List<Bool> {
   require flags.size == @terms.size
   claim @holds_ancestors(result)
   claim every at in 0..flags.size { result[at] or not flags[at] }
+  claim @adds_only_parents(flags, result)
 
   var raised = copy flags
   for at, term in reverse @terms {
