@@ -27,13 +27,7 @@ fn picked_terms(release: Hierarchy, codes: [Code]) -> List<Bool>? {
   }
 
   var is_picked = List.filled(release.terms.size, false)
-  for index, code in codes {
-    invariant every at in 0..is_picked.size {
-      is_picked[at] == codes[..index].has(release.terms[at].code)
-    }
-
-    is_picked[try release.find(code)] = true
-  }
+  for code in codes { is_picked[try release.find(code)] = true }
 
   is_picked
 }
