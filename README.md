@@ -34,6 +34,8 @@ set. With 4 GB and releases of a million terms, that's one load at a time, and o
   requests about large releases delays everyone's work on large releases, even approvals.
 - Large bodies may take a quarter of the server's memory together, which with 4 GB is about ten
   releases of a million terms. One that finds no room for 30 s gets 503, and has to be sent again.
+- JSON takes two bytes for a `"` or a `\` in a code. With hundreds of thousands of long codes made of
+  those, a condensed definition can be over the 128 MiB that other routes take, and then gets 413.
 - A report isn't streamed. It's built in memory, and gets 507 if it doesn't fit. 4 GB is enough to
   replace a million terms with short codes. With the longest codes a reply can have 2.6 GB, and takes
   a server of 6 GB.
@@ -57,6 +59,9 @@ This uses curl and python3, on a new database.
 
     # Three codes become one rule: include the branch FX.
     call "$ann" /releases/1/condense '{"codes": ["FX", "RIB", "HIP"]}'
+
+    # These become the branches RIB and HIP, so a later release can offer new kinds of each.
+    call "$ann" /releases/1/condense '{"codes": ["RIB", "HIP"], "prefer_branches": true}'
 
     call "$ann" /lists '{"name": "Fractures", "release_id": 1, "rules": [
       {"action": "include", "scope": "branch", "code": "FX"},
@@ -100,7 +105,7 @@ may use a route that has no role here.
 | `GET /vocabularies`, `/vocabularies/:id/releases`, `/releases/:id` | | Shows what's been loaded |
 | `GET /releases/:id/terms` | | Finds terms by `code`, `parent` or part of a `name` |
 | `POST /releases/:id/expand` | | Turns `rules` into `terms` |
-| `POST /releases/:id/condense` | | Turns `codes` into `rules` |
+| `POST /releases/:id/condense` | | Turns `codes` into `rules`, with an optional `prefer_branches` |
 | `POST /lists` | author | Drafts a list, from its `name`, `release_id` and `rules` |
 | `PUT /lists/:id` | author | Replaces those, given the `revision` that's being replaced |
 | `DELETE /lists/:id` | author | Deletes a draft |
@@ -120,6 +125,10 @@ may use a route that has no role here.
 
 - A rule's `action` is `include` or `exclude`. Its `scope` is `term`, or `branch` for the term and
   everything beneath it. The order of rules doesn't matter, and an exclusion always wins.
+- With `"prefer_branches": true`, condensing gives the same rules in the same order, but with the
+  scope `branch` in place of `term`. So a term that a later release adds beneath a pick shows up in
+  the list's report. A rule stays `term` only if its branch would bring in a term that wasn't picked,
+  or take out one that was. The default is `false`, and any other value, even `null`, gets 400.
 - A cause's `change` is `term_added`, `term_removed`, `link_added` or `link_removed`. A link has its
   `child` and `parent`, and the `action` of the branch that it leads into.
 - A term's `causes` have one link for each parent that it came or went by. The report's `links` has
@@ -145,8 +154,10 @@ These are proved for every hierarchy and definition, of each calculation that re
 - Expanding gives just the terms that some rule includes and no rule excludes, once each, in order
   of code and with their names. The codes that are worked out for a version are those, once each.
 - A term with any path to an excluded branch stays out, whatever its other parents are.
-- A condensed definition expands to exactly the picked codes. Condensing refuses them only if one
-  isn't in the release.
+- A condensed definition expands to exactly the picked codes, whether or not branches are preferred.
+  Condensing refuses them only if one isn't in the release.
+- Preferring branches gives the same actions and codes in the same order. Each rule is then for a
+  branch, unless that would bring in a term that wasn't picked, or take out one that was.
 - A list's differences have every term that enters or leaves, and no other, once each and in order
   of code. Each has at least one cause.
 - Each cause points the right way. A term enters by being new, gaining an included branch or losing
@@ -200,6 +211,7 @@ No proof sees what a SQL statement does, so the rest is only tested:
   the same many changed links or rules.
 - That a condensed definition is short: never longer than the list, the shortest on small trees,
   and no longer than an author's own for one branch less some kinds, with or without its headings.
+- That branches are preferred only on request, and that this takes about as long as condensing without.
 - That a version gives the terms that were approved, in order of code, with its own release's names.
 - That a version is as quick to read on a release that's just been loaded as on an old one. No route
   reads many more of the newest release's terms than it needs, even if Postgres's statistics are
@@ -218,7 +230,7 @@ No proof sees what a SQL statement does, so the rest is only tested:
   Turns go by an estimate of that memory, which is too low for very long names or definitions.
 
 `slow/largest.sh` runs releases of a million terms. On four cores, one loads in about 20 s, and the
-other requests take 2 to 9 s, since each reads the releases that it needs.
+other requests take 2 to 11 s, since each reads the releases that it needs.
 
 `slow/largest_reports.sh` replaces every term, so that a report has 4 million `links`. That takes
 about 10 s, and 2.1 GB if the codes are short. It also has an amendment replace 2 million rules, whose
