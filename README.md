@@ -230,7 +230,7 @@ No proof sees what a SQL statement does, so the rest is only tested:
   Turns go by an estimate of that memory, which is too low for very long names or definitions.
 
 `slow/largest.sh` runs releases of a million terms. On four cores, one loads in about 20 s, and the
-other requests take 2 to 11 s, since each reads the releases that it needs.
+other requests take 2 to 12 s, since each reads the releases that it needs.
 
 `slow/largest_reports.sh` replaces every term, so that a report has 4 million `links`. That takes
 about 10 s, and 2.1 GB if the codes are short. It also has an amendment replace 2 million rules, whose
