@@ -148,45 +148,58 @@ may use a route that has no role here.
   with the same `Idempotency-Key` header is done once, except that a token is always replaced.
 
 ## What's proved, and what's only tested
-These are proved for every hierarchy and definition, of each calculation that returns:
-- Putting a release in order and building its hierarchy keeps exactly the terms, names and links
-  that were loaded. A repeated code or a missing parent that it's refused for is real.
+The proofs below hold for every hierarchy and definition. They're about the calculations, and don't
+say that one finishes in the time and memory that it has. That the routes give them the right release
+and rules, and save or send their answers, is only tested.
+
+Proved of releases and definitions:
+- Building a release's hierarchy keeps exactly the terms, names and links that were loaded. If it's
+  refused for a repeated code or a missing parent, it really has one.
 - Expanding gives just the terms that some rule includes and no rule excludes, once each, in order
-  of code and with their names. The codes that are worked out for a version are those, once each.
+  of code and with their names. Approving or accepting works out the same codes, once each.
 - A term with any path to an excluded branch stays out, whatever its other parents are.
-- A condensed definition expands to exactly the picked codes, whether or not branches are preferred.
-  Condensing refuses them only if one isn't in the release.
+- A condensed definition expands to exactly the picked codes on the release that it was made for,
+  whether or not branches are preferred. Condensing refuses the codes only if one isn't in that
+  release. Nothing is proved about how few rules it gives, or which branches it chooses.
 - Preferring branches gives the same actions and codes in the same order. Each rule is then for a
   branch, unless that would bring in a term that wasn't picked, or take out one that was.
-- A list's differences have every term that enters or leaves, and no other, once each and in order
-  of code. Each has at least one cause.
-- Each cause points the right way. A term enters by being new, gaining an included branch or losing
-  an excluded one, and leaves by the reverse.
-- A link is blamed only if one release lacks it, and has no other way to include the term, or to
-  exclude it. It's the first such link on a path from the term up to a branch that a rule names.
-- Each parent that a term came or went by has a link, and a new or retired term says so. If several
-  links changed above one parent, the term is given just one of them.
-- A report's `links` has every link that can be blamed in that way for a term that enters or leaves,
-  and no other, once each and in order of child and then parent.
-- An impact's counts of terms that enter and leave are the sizes of that list's differences, given
-  the codes that were worked out for its version.
-- An amendment's `entering` and `leaving` are just the terms by which the codes that are worked out
-  for its version differ from those for the one before. Every other term that the release alone would
-  move is in `kept_in` or `kept_out`, and those have no others. Each is given once, in order of code.
-- A term that the release alone would move the same way has causes of which all the above holds, and
-  `links` has just the links that can be blamed for those terms. Any other has the first new rule, and
-  then the first old one, by which only those rules include it or exclude it.
+
+Proved of the report on a new release:
+- It has every term that enters or leaves, and no other, once each and in order of code. Terms are
+  compared by code, so one that's only renamed isn't there.
+- Each term has at least one cause, and each cause points the right way. A term enters by being new,
+  gaining an included branch or losing an excluded one, and leaves by the reverse.
+- `links` has every link that's responsible for one of those terms, and no other, once each and in
+  order of child and then parent. A link is responsible if all of these hold:
+  - Only one of the two releases has it.
+  - In that release, it's the first changed link on a path from the term up to a rule's branch. A
+    second changed link further up that path doesn't count, even if the term needed both to move.
+  - If that rule includes, nothing includes the term in the other release. If it excludes, nothing
+    excludes the term there.
+- A term's own `causes` say if it's new or retired, and have a responsible link for each parent that
+  it came or went by. They may leave out other links above that parent, which are in `links`.
+- An impact's counts of terms that enter and leave are the same as in that list's report, provided
+  that the database gives back the codes that were approved.
+
+Proved of an amendment's report:
+- `entering` and `leaving` have just the terms that approving it would add and remove. `kept_in` and
+  `kept_out` have just the other terms that the release alone would move. Each term is given once,
+  in order of code.
+- A term that the release alone would move the same way has `causes` as above, under the old rules.
+  `links` has just the links that are responsible for those terms.
+- Any other term is put down to the rules. It's given a new rule if only the new rules include it or
+  only they exclude it, and then an old rule if only the old do. Of several rules that would do, it's
+  given the first in order of code, action and scope.
 - `rules_added` and `rules_removed` have just the rules that one side lacks, once each and in order.
 
-These are proved of every route, including any that's added later:
+Proved of every route, including a later one that writes through the functions now in src/access.stet:
 - Each but `/healthz` needs a signed-in caller. Telling who that is, and their role, is only tested.
-- A version is saved only after a check of that list's draft or its latest version, in the same
-  transaction. That it's the right one of those checks, and what each refuses, is only tested.
-- A version is saved only after its list is locked, in the same transaction. A draft, an amendment or
-  a release is written only after a lock too. That those are the right locks, and that each comes
-  before the checks that it protects, is only tested.
-- The function that closes an amendment is called only after a check of that amendment, in the same
-  transaction. What that check refuses is only tested.
+- A version is saved only after its list is locked, and its draft or latest version is checked.
+- A draft, an amendment or a release is written only after a lock is taken.
+- The function that closes an amendment is called only after that amendment is checked.
+
+Those locks and checks are proved to be in the same transaction as the write. It's only tested that
+they're the right ones, that each lock comes before its check, and that a check refuses what it should.
 
 These are checked at run time, and tested:
 - The database commits a release only with as many terms as it says it has. After that it refuses to
@@ -201,9 +214,9 @@ These are checked at run time, and tested:
 - Expanding a release, or reading a version, fails with 500 if any of its terms is missing.
 
 No proof sees what a SQL statement does, so the rest is only tested:
-- That a release comes back from the database as it was stored, and that the routes pass the right
-  release and rules to those calculations, and save or send their answers. Generated histories of
-  loads, edits, approvals, acceptances and amendments are compared with a model after every step.
+- That a release comes back from the database as it was stored. Generated histories of loads, edits,
+  approvals, acceptances and amendments are run through the routes, and compared with a model after
+  every step.
 - That each version keeps its own rules, that an amendment's report stays the same, and that lists
   from before amendments read as they did.
 - That a release is refused for a cycle only if it has one, and which rules a report calls idle.
@@ -211,6 +224,8 @@ No proof sees what a SQL statement does, so the rest is only tested:
   the same many changed links or rules.
 - That a condensed definition is short: never longer than the list, the shortest on small trees,
   and no longer than an author's own for one branch less some kinds, with or without its headings.
+  That last isn't always so. If the picks have second parents, two rules can come back as hundreds,
+  as REVIEWS.md shows.
 - That branches are preferred only on request, and that this takes about as long as condensing without.
 - That a version gives the terms that were approved, in order of code, with its own release's names.
 - That a version is as quick to read on a release that's just been loaded as on an old one. No route
