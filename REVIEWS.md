@@ -72,3 +72,73 @@ All of it was on the built server, with Postgres 15.
 - On 4 GB: the longest names, codes and lists of parents, a chain and a cycle of a million terms, and
   5 million unknown codes. An impact on 100 lists, nearly all of 400,000 rules, took 46 s.
 - Crowds of readers and loads, stalled uploads and downloads, and abandoned requests.
+
+## 2027-01-09, a second review, of 051149e
+
+This looked where the first didn't. The code is the same, so both bugs above are still open. It found
+two more, both when large loads and large reports meet. No answer was wrong, and no data was lost.
+
+Both use a server with `STET_MEMORY=4G`, for which README.md gives its limits, and these releases:
+- **A** has ROOT, and C1 to C999999. Cn is under C(n/8), rounded down, with ROOT in place of C0. Its
+  name is "Invented clinical finding number n of the left side". The body has 106 MB.
+- **B** is the same, with D in place of C, so it replaces every term but ROOT.
+
+Load A and then B into one vocabulary, and approve `+ROOT*` on A. By itself,
+`GET /lists/1/differences/2` gives a report of 562 MB in 12 s.
+
+### 3. One reviewer's report makes a valid load fail with 500
+**Input.** Send A to eight other vocabularies at once. Two seconds later, ask for that report, and ask
+once more when it's refused.
+
+**Right answer.** Eight replies of 201, as there are without the report. Rule 10 of NOTES.md says "A
+valid release loads, whatever reviewers and other terminologists are doing meanwhile". Its one
+exception is a 503 for a body that finds no room, and README.md gives room for about ten of these.
+
+**What it did.** In three runs of three, one load got 500, "this needs more than a request's memory
+limit of 2147483648 bytes: it may have been done, so check before you try again". It wasn't saved.
+With 1.5 million links in each release, three of the eight failed. With six loads, none did.
+
+A load with no other beside it can fail the same way. Two releases had 30,000 terms each, with names
+of 4,000 characters. A load of a million terms got that 500 beside 16 reports on them, though each
+report was empty. That happened in one of eight runs, which had 8 to 30 reports.
+
+### 4. A reviewer is refused a report because of loads
+**Input.** The same, with five, six or eight loads.
+
+**Right answer.** The report. NOTES.md says "Reviewers and authors aren't refused or kept waiting
+because of a load", and README.md says "4 GB is enough to replace a million terms with short codes".
+README.md's 503 is for a request's body, and this request has none.
+
+**What it did.** It worked for 7 to 13 s, and then gave 503, "it can't be done now". Beside six or
+eight loads, all eight tries were refused. Beside five, the second try worked. Beside four, it gave the
+report, but refused one of 721 MB. A report of 85 MB was given even beside ten.
+
+### More gaps for the owner to decide
+Each of these was tried.
+- **Long names get reports refused.** README.md says that turns underestimate them. On the releases of
+  30,000 terms above, 8 reports at once all worked. Of 12, up to 2 got 503, and of 30, up to 20.
+- **A slow download gets another reviewer refused.** Two asked for the report of 562 MB, and one read
+  it at 5 MB a second. The other got 503. Approved lists could still be read.
+- **Restoring a backup brings back a replaced token.** It then accepted a release. Rule 12 makes no
+  exception, and README.md says nothing of backups.
+- **Plain SQL can change the rules of an approved version.** The database took an inserted amendment
+  that was already `approved`, and the version in force then showed its rules beside the old terms.
+  No route does that. But README.md says that the database "commits an approval only with its version".
+- **A mistyped filter lists every term.** `/releases/:id/terms?parents=FX` and `?code=` both give the
+  whole release with 200, though a mistyped name in a body gets 400.
+- **A NUL in a name refuses a release without saying where.** The reply is 400, "a value is invalid".
+
+### What was tried
+All of it was on the built server, with Postgres 15. Nothing but the above went wrong.
+- 200 lists taken through six releases on two copies, with `Idempotency-Key`, while 200 busy database
+  connections were cut. Each write was done once, and each list moved just as its report said.
+- A kill and a SIGTERM during a load, and a kill during an acceptance, each retried with its key.
+- Upgrading databases that the builds fd249d4 and ac7843f wrote, starting those builds again, which
+  was refused, and then a dump and a restore. `SQL_POOL` of 1, 2, 3 and 5, with 20 callers.
+- 1,500 sets of picks on forests of up to 2,000 terms, each of which condensed to the fewest rules.
+  14,400 with several parents, none of which had a rule that could be dropped.
+- Paging and searching by every character that a code may have, accented and Cyrillic names, and all
+  3,500 pages of a branch in a twelfth release, for which Postgres had no statistics.
+- Repeated JSON keys, bad UTF-8, gzip, 30 million links, 13 million picks, and rejecting, withdrawing
+  and approving amendments of 2.75 million rules.
+- Loads beside 40 reads of a million-term list, drafts beside 11 loads, and 64 tangled condensings.
