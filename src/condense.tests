@@ -1,3 +1,4 @@
+import random
 import ./hierarchy { Entry }
 import ./samples { DrawnRelease, DrawnRule, Number }
 
@@ -90,6 +91,47 @@ test "a picked branch isn't passed over for other parents of its children" {
     d fracture leg; e fracture leg; f fracture leg
     """
   expect condensed(outline, "fracture a b c d e f") == "+fracture*"
+}
+
+// Condenses the outline as it's written, in reverse and in some other orders of loading. Returns
+// each answer that it got, once.
+fn in_any_order(outline: Str, is_picked: fn(Str) -> Bool) -> List<Text> {
+  var entries = samples.entries(outline), rng = random.new(1), answers = List<Text>()
+  for round in 0..6 {
+    release = Hierarchy.of(entries)
+    definition = condense(release, release.terms.map(term => is_picked(term.code)))
+    answers.push_unique(samples.written(definition))
+    if round == 0 { entries.reverse() } else { rng.shuffle(edit entries) }
+  }
+
+  answers
+}
+
+// Returns `count` lines of an outline, for terms whose codes begin with `stem`.
+fn several(count: Size, stem: Str, parents: Str) -> Text {
+  List.filled_by(count, number => "; {stem}_{number} {parents}").join("")
+}
+
+test "a branch whose heading wasn't picked isn't passed over for its terms' other parents" {
+  outline = "FX; ARM; LEG{several(3, "A", "FX ARM")}{several(3, "L", "FX LEG")}"
+  expect in_any_order(outline, code => code.has('_')) == ["+FX* -FX"]
+}
+
+test "nor is it passed over for a thousand of those" {
+  var outline = "FX"
+  for site in 0..1000 { outline.add("; S{site}") }
+  for site in 0..1000 { outline.add(several(10, "F{site}", "S{site} FX")) }
+  expect in_any_order(outline, code => code.has('_')) == ["+FX* -FX"]
+}
+
+test "nor for a broader branch, which has those parents too" {
+  var outline = "ROOT; FX ROOT"
+  for site in 0..100 {
+    outline.add("; S{site} ROOT{several(10, "FX{site}", "S{site} FX")}")
+    outline.add(several(2, "SPRAIN{site}", "S{site}"))
+  }
+
+  expect in_any_order(outline, code => code.starts_with("FX") and code != "FX") == ["+FX* -FX"]
 }
 
 test "a search that runs out of work still gives an exact definition" {

@@ -729,6 +729,22 @@ test "a new kind of a picked term enters the list only if branches were preferre
   })
 }
 
+test "a list that's condensed from every fracture is offered a new fracture, and not a sprain" {
+  with_server(() => {
+    team = Team()
+    outline = "FX; ARM; LEG; A1 FX ARM; A2 FX ARM; A3 FX ARM; L1 FX LEG; L2 FX LEG; L3 FX LEG"
+    (first, picks) = (team.load("2026", outline), "A1 A2 A3 L1 L2 L3")
+    condensed = condense(team.author, first, picks)
+    expect condensed.body == rules_body("+FX* -FX")
+    expect condense(team.author, first, picks, "true").body == condensed.body
+
+    list = team.publish_condensed("Fractures", condensed)
+    second = team.load("2027", "{outline}; RIB FX; SPRAIN ARM")
+    report = team.reviewer.get("{list}/differences/{second}")
+    expect codes_at(report, "entering") == "RIB" and codes_at(report, "leaving") == ""
+  })
+}
+
 test "a report has both links that take a term out, though the term is given one" {
   with_server(() => {
     team = Team()
