@@ -176,6 +176,56 @@ test "a list of one branch but for some kinds takes no more rules than its autho
   expect condense(release, rules.expand(release, definition)).size <= definition.size
 }
 
+type GroupSize = Int where 0 <= it <= 4
+data DrawnHeading { is_beneath: [Bool; 5], is_picked: Bool }
+data DrawnGroup { size: GroupSize, is_beneath: [Bool; 5], is_picked: Bool }
+
+// Five headings, and groups of terms that each have any of those as their parents. A group is large
+// enough for a branch to be worth a rule, which few of a DrawnRelease's are.
+data DrawnPicks { headings: [DrawnHeading; 5], groups: [DrawnGroup; 5], order_seed: u8 }
+
+fn heading_codes(is_beneath: [Bool]) -> Text {
+  List.filled_by(is_beneath.size, at => if is_beneath[at] { " h{at}" } else { "" }).join("")
+}
+
+// Returns the entries in a drawn order of loading, and the picked codes in order.
+fn DrawnPicks.sample(self) -> (List<Entry>, List<Text>) {
+  var outline = "", picked = List<Text>()
+  for at, heading in @headings {
+    outline.add("; h{at}{heading_codes(heading.is_beneath[..at])}")
+    if heading.is_picked { picked.push("h{at}") }
+  }
+
+  for at, group in @groups {
+    outline.add(several(group.size, "g{at}", heading_codes(group.is_beneath)))
+    if group.is_picked {
+      picked.append(List.filled_by(group.size, number => "g{at}_{number}"))
+    }
+  }
+
+  var entries = samples.entries(outline), rng = random.new(@order_seed)
+  rng.shuffle(edit entries)
+  (entries, picked.sorted())
+}
+
+fn condensed_picks(entries: [Entry], picked: [Text]) -> List<Rule> {
+  of_codes(Hierarchy.of(entries), picked.map(code => samples.code(code)), false)
+    else panic("they're all terms")
+}
+
+test "a definition is never longer than any branch that has every pick, less its other terms" (
+  drawn: DrawnPicks,
+) {
+  (entries, all_picked) = drawn.sample()
+  for top in entries.filter(entry => entry.code.starts_with("h")) {
+    branch = samples.model_expand(entries, samples.definition("+{top.code}*"))
+    picked = all_picked.filter(code => branch.has(code))
+    definition = condensed_picks(entries, picked)
+    expect samples.model_expand(entries, definition) == picked
+    expect definition.size <= 1 + (branch.size - picked.size)
+  }
+}
+
 // Tries every definition of up to `size` more rules from `choices`.
 fn can_define(entries: [Entry], codes: [Text], chosen: [Rule], choices: [Rule], size: Int) -> Bool {
   if samples.model_expand(entries, chosen) == codes { return true }
