@@ -37,6 +37,16 @@ pub fn propose(
   search.rules()
 }
 
+// Proposes the smallest branch that has every picked term, if there is one. `propose` can miss it,
+// since by the time that it gets there, other parents of those terms may have taken them.
+pub fn propose_enclosing(release: Hierarchy, is_picked: [Bool], max_links: Int) -> List<Rule>? {
+  require is_picked.size == release.terms.size
+
+  var search = Search.new(release, is_picked, max_links)
+  search.include_all([try search.smallest_enclosing()])
+  search.rules()
+}
+
 // What the search knows of one term.
 type State {
   is_picked: Bool,
@@ -91,6 +101,7 @@ fn Search.walk(
   passes: fn(State) -> Bool,
 ) -> List<Size> {
   @walk_count += 1
+  @states[start].last_walk = @walk_count
   var reached: List<Size> = [start], done = 0
   while done < reached.size {
     at = reached[done]
@@ -108,6 +119,17 @@ fn Search.walk(
   }
 
   reached
+}
+
+fn Search.was_just_reached(self, at: Size) -> Bool { @states[at].last_walk == @walk_count }
+
+fn Search.positions_where(self, matches: fn(Size) -> Bool) -> List<Size> {
+  var found = List<Size>()
+  for at in 0..@states.size {
+    if matches(at) { found.push(at) }
+  }
+
+  found
 }
 
 // Chooses the branch to exclude each unwanted term with. That's the one that has the most unwanted
@@ -169,6 +191,46 @@ fn Search.rules_saved(self, reached: [Size]) -> Int {
   }
 
   replaced - (1 + excluded_terms + excluded_branches.size)
+}
+
+// Returns the top of the smallest branch that has every picked term. If this runs out of links to
+// follow, it's the smallest so far.
+fn Search.smallest_enclosing(edit self) -> Size? {
+  picks = @positions_where(at => @states[at].is_picked)
+
+  // These are tried from narrow to broad, so that none above an enclosing branch has to be
+  // measured.
+  var candidates = @walk(try picks.first(), :up, _ => true).sorted()
+  var encloses = List.filled(@states.size, false)
+  var smallest: Size? = none, smallest_size = @states.size + 1
+  while @links_left > 0 and candidates.pop() is some(top) {
+    if @children.successors(top).any(child => encloses[child]) {
+      encloses[top] = true
+      continue
+    }
+
+    size = @walk(top, :down, _ => true).size
+    if picks.first_where(at => not @was_just_reached(at)) is some(missed) {
+      _ = @walk(missed, :up, _ => true)
+      candidates.retain(at => @was_just_reached(at))
+    } else {
+      encloses[top] = true
+      if size < smallest_size { (smallest, smallest_size) = (top, size) }
+    }
+  }
+
+  smallest
+}
+
+// Includes the branches at `tops`, and excludes the unwanted terms that they'd bring in. That takes
+// at most one rule for each such term.
+fn Search.include_all(edit self, tops: [Int]) {
+  for top in tops { @states[top].rule = :include }
+
+  is_brought_in = @children.reached(tops)
+  for at in @positions_where(at => is_brought_in[at] and @states[at].is_unwanted) {
+    if not @states[at].is_excluded { @exclude_branch(at) }
+  }
 }
 
 fn Search.exclude_branch(edit self, top: Size) {

@@ -43,11 +43,18 @@ fn condense(release: Hierarchy, is_picked: [Bool], max_links: Int = search_links
   )
   for headings in branches.Headings.all {
     proposed = branches.propose(release, is_picked, :narrowest_first, headings, max_links)
-    definition = complete(release, is_picked, proposed)
-    if definition.size < shortest.size { shortest = definition }
+    shortest = shorter(shortest, complete(release, is_picked, proposed))
+  }
+
+  if branches.propose_enclosing(release, is_picked, max_links) is some(proposed) {
+    shortest = shorter(shortest, complete(release, is_picked, proposed))
   }
 
   shortest
+}
+
+fn shorter(take first: List<Rule>, take second: List<Rule>) -> List<Rule> {
+  if second.size < first.size { second } else { first }
 }
 
 // Returns the proposed rules, with a rule for each single term that they get wrong. The definition

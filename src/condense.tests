@@ -135,7 +135,8 @@ test "nor for a broader branch, which has those parents too" {
 }
 
 test "a search that runs out of work still gives an exact definition" {
-  expect condensed("a; b a; c b; d c", "a b c d", max_links: 1) == "+a +b +c*"
+  expect condensed("a; b a; c b; d c", "a b c d", max_links: 1) == "+a*"
+  expect condensed("a; b a; c b; d c; e", "a b c d e", max_links: 1) == "+a +b +c* +e"
 }
 
 test "a condensed definition is exact, and no longer than the list" (
