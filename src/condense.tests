@@ -134,6 +134,16 @@ test "nor for a broader branch, which has those parents too" {
   expect in_any_order(outline, code => code.starts_with("FX") and code != "FX") == ["+FX* -FX"]
 }
 
+test "kinds that cut across many sites are excluded by kind, and not by site" {
+  var outline = "FX; OPEN; PATH"
+  for site in 0..20 {
+    outline.add("; S{site}{several(25, "OPEN{site}", "FX OPEN S{site}")}")
+    outline.add("; PATH{site} FX PATH S{site}{several(25, "FX{site}", "FX")}")
+  }
+
+  expect in_any_order(outline, code => code.starts_with("FX")) == ["+FX* -OPEN* -PATH*"]
+}
+
 test "a search that runs out of work still gives an exact definition" {
   expect condensed("a; b a; c b; d c", "a b c d", max_links: 1) == "+a*"
   expect condensed("a; b a; c b; d c; e", "a b c d e", max_links: 1) == "+a +b +c* +e"
