@@ -187,6 +187,30 @@ test "a list of one branch but for some kinds takes no more rules than its autho
   expect condense(release, rules.expand(release, definition)).size <= definition.size
 }
 
+// Here the sites are outside the branch, so each unwanted term could be excluded by its site too.
+test "kinds that every site has take no more rules than their author would write" (
+  site_count: FewTerms,
+  of_each_kind: [FewTerms; 3],
+  is_top_picked: Bool,
+  has_other_pick: Bool,
+) {
+  var outline = "other; fracture; kind0; kind1; kind2{several(20, "plain", "fracture")}"
+  for site in 0..site_count {
+    outline.add("; site{site}")
+    for kind, count in of_each_kind {
+      outline.add(several(count, "unwanted{site}_{kind}", "fracture site{site} kind{kind}"))
+    }
+  }
+
+  var written = "+fracture* -kind0* -kind1* -kind2*"
+  if not is_top_picked { written.add(" -fracture") }
+  if has_other_pick { written.add(" +other") }
+  picked = samples.model_expand(samples.entries(outline), samples.definition(written))
+  for answer in in_any_order(outline, code => picked.has(code)) {
+    expect answer.words().count() <= written.words().count()
+  }
+}
+
 type GroupSize = Int where 0 <= it <= 4
 data DrawnHeading { is_beneath: [Bool; 5], is_picked: Bool }
 data DrawnGroup { size: GroupSize, is_beneath: [Bool; 5], is_picked: Bool }
