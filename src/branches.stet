@@ -47,6 +47,27 @@ pub fn propose_enclosing(release: Hierarchy, is_picked: [Bool], max_links: Int) 
   search.rules()
 }
 
+// Proposes the branches that a definition includes, with exclusions that are chosen for just those.
+// `propose` has to choose exclusions first, without knowing which of them will be used.
+pub fn propose_exclusions(
+  release: Hierarchy,
+  is_picked: [Bool],
+  definition: [Rule],
+  max_links: Int,
+) -> List<Rule> {
+  require is_picked.size == release.terms.size
+
+  var search = Search.new(release, is_picked, max_links)
+  search.include_all(branch_tops(release, definition, :include))
+  search.rules()
+}
+
+fn branch_tops(release: Hierarchy, definition: [Rule], action: rules.Action) -> List<Size> {
+  definition.filter_map(rule => {
+    if rule.action == action and rule.scope == :branch { release.find(rule.code) } else { none }
+  })
+}
+
 // What the search knows of one term.
 type State {
   is_picked: Bool,
@@ -138,10 +159,9 @@ fn Search.positions_where(self, matches: fn(Size) -> Bool) -> List<Size> {
 fn Search.choose_exclusions(edit self, headings: Headings) {
   var scores = List.filled(@states.size, 0)
   for at in 0..@states.size {
-    if @links_left <= 0 { break }
     if @states[at].is_unwanted
         and @parents.successors(at).any(parent => @states[parent].is_heading(headings)) {
-      for above in @walk(at, :up, state => state.is_unwanted) { scores[above] += 1 }
+      @add_to_scores(edit scores, at, 1)
     }
   }
 
@@ -164,7 +184,7 @@ fn Search.try_branch(edit self, top: Size) {
 
   for at in reached {
     if @states[at].is_unwanted {
-      if not @states[at].is_excluded { @exclude_branch(@states[at].excluded_by) }
+      if not @states[at].is_excluded { _ = @exclude_branch(@states[at].excluded_by) }
     } else {
       @states[at].is_included = true
       @states[at].rule = none
@@ -227,19 +247,59 @@ fn Search.smallest_enclosing(edit self) -> Size? {
 fn Search.include_all(edit self, tops: [Int]) {
   for top in tops { @states[top].rule = :include }
 
+  // A stray is an unwanted term that's brought in. Excluding the highest takes out all the rest.
   is_brought_in = @children.reached(tops)
-  for at in @positions_where(at => is_brought_in[at] and @states[at].is_unwanted) {
-    if not @states[at].is_excluded { @exclude_branch(at) }
+  is_stray = List.filled_by(@states.size, at => is_brought_in[at] and @states[at].is_unwanted)
+  highest =
+    @positions_where(at => is_stray[at] and not @parents.successors(at).any(up => is_stray[up]))
+  @exclude_together(highest)
+  for at in highest {
+    if not @states[at].is_excluded { _ = @exclude_branch(at) }
   }
 }
 
-fn Search.exclude_branch(edit self, top: Size) {
-  for at in @walk(top, :down, state => not state.is_excluded) {
+// Excludes the branch that has the most of these unwanted terms, then the one that has the most of
+// those that are left, and so on while any has several. A tie goes to the narrower branch.
+fn Search.exclude_together(edit self, terms: [Size]) {
+  var is_left = List.filled(@states.size, false), scores = List.filled(@states.size, 0)
+  for at in terms {
+    is_left[at] = true
+    @add_to_scores(edit scores, at, 1)
+  }
+
+  // A score only falls, so a branch goes back in the heap if it turns out to have fallen.
+  candidates = @positions_where(at => scores[at] > 1).map(at => (scores[at], at))
+  var best_first = Heap.of(candidates, (a, b) => a > b)
+  while @links_left > 0 and best_first.pop((a, b) => a > b) is some((score, top)) {
+    if scores[top] < score {
+      if scores[top] > 1 { best_first.push((scores[top], top), (a, b) => a > b) }
+      continue
+    }
+
+    for at in @exclude_branch(top) {
+      if replace(edit is_left[at], false) { @add_to_scores(edit scores, at, -1) }
+    }
+  }
+}
+
+// Changes the score of each branch that could exclude this term, unless the search is out of links.
+fn Search.add_to_scores(edit self, edit scores: [Int], at: Size, change: Int) {
+  if @links_left <= 0 { return }
+  for above in @walk(at, :up, state => state.is_unwanted) {
+    if @states[above].is_unwanted { scores[above] += change }
+  }
+}
+
+// Returns the terms that this excludes, and perhaps some that were excluded already.
+fn Search.exclude_branch(edit self, top: Size) -> List<Size> {
+  reached = @walk(top, :down, state => not state.is_excluded)
+  for at in reached {
     @states[at].is_excluded = true
     @states[at].rule = none
   }
 
   @states[top].rule = :exclude
+  reached
 }
 
 fn Search.rules(self) -> List<Rule> {

@@ -46,6 +46,11 @@ fn condense(release: Hierarchy, is_picked: [Bool], max_links: Int = search_links
     shortest = shorter(shortest, complete(release, is_picked, proposed))
   }
 
+  if shortest.count(rule => rule.action == :exclude and rule.scope == :branch) > 1 {
+    proposed = branches.propose_exclusions(release, is_picked, shortest, max_links)
+    shortest = shorter(shortest, complete(release, is_picked, proposed))
+  }
+
   if branches.propose_enclosing(release, is_picked, max_links) is some(proposed) {
     shortest = shorter(shortest, complete(release, is_picked, proposed))
   }
