@@ -144,6 +144,12 @@ test "kinds that cut across many sites are excluded by kind, and not by site" {
   expect in_any_order(outline, code => code.starts_with("FX")) == ["+FX* -OPEN* -PATH*"]
 }
 
+test "a term isn't a branch if another branch already has all that's beneath it" {
+  outline = "FX; JAW; HIP FX; DENT FX JAW"
+  expect in_any_order(outline, _ => true) == ["+FX* +JAW"]
+  expect preferred(outline, "FX JAW HIP DENT") == "+FX* +JAW*"
+}
+
 test "a search that runs out of work still gives an exact definition" {
   expect condensed("a; b a; c b; d c", "a b c d", max_links: 1) == "+a*"
   expect condensed("a; b a; c b; d c; e", "a b c d e", max_links: 1) == "+a +b +c* +e"
