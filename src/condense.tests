@@ -267,6 +267,25 @@ test "a definition is never longer than any branch that has every pick, less its
   }
 }
 
+fn expect_nothing_needless(entries: [Entry], picked: [Text]) {
+  definition = condensed_picks(entries, picked)
+  expect samples.model_expand(entries, definition) == picked
+  for at, rule in definition {
+    var others = copy definition
+    _ = others.remove(at)
+    expect samples.model_expand(entries, others) != picked
+    if rule.action == :include and rule.scope == :branch {
+      expect samples.model_expand(entries, others + [Rule { ..rule, scope: :term }]) != picked
+    }
+  }
+}
+
+test "no included branch could be a term, and no rule could be dropped" (drawn: DrawnPicks) {
+  (entries, picked) = drawn.sample()
+  expect_nothing_needless(entries, picked)
+  expect_nothing_needless(entries, entries.map(entry => "{entry.code}").sorted())
+}
+
 // Tries every definition of up to `size` more rules from `choices`.
 fn can_define(entries: [Entry], codes: [Text], chosen: [Rule], choices: [Rule], size: Int) -> Bool {
   if samples.model_expand(entries, chosen) == codes { return true }
