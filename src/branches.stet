@@ -2,7 +2,7 @@
 // problem, so this is a greedy search. It only proposes rules, which condense.stet makes exact.
 import graph { Graph }
 import ./hierarchy { Hierarchy }
-import ./rules { Rule }
+import ./rules { Action, Rule }
 
 // The order in which branches are tried. Both go from narrow terms to broad ones.
 // - `narrowest_first` finds the fewest rules if no term has several parents.
@@ -62,7 +62,7 @@ pub fn propose_exclusions(
   search.rules()
 }
 
-fn branch_tops(release: Hierarchy, definition: [Rule], action: rules.Action) -> List<Size> {
+fn branch_tops(release: Hierarchy, definition: [Rule], action: Action) -> List<Size> {
   definition.filter_map(rule => {
     if rule.action == action and rule.scope == :branch { release.find(rule.code) } else { none }
   })
@@ -71,11 +71,11 @@ fn branch_tops(release: Hierarchy, definition: [Rule], action: rules.Action) -> 
 // What the search knows of one term.
 type State {
   is_picked: Bool,
-  is_unwanted: Bool,           // Neither it nor anything beneath it is picked.
-  excluded_by: Size,           // If it's unwanted, the top of the branch to exclude it with.
-  is_included: Bool = false,   // It's in an included branch. This isn't kept for unwanted terms.
-  is_excluded: Bool = false,   // It's in an excluded branch.
-  rule: rules.Action? = none,  // The branch rule that names it.
+  is_unwanted: Bool,          // Neither it nor anything beneath it is picked.
+  excluded_by: Size,          // If it's unwanted, the top of the branch to exclude it with.
+  is_included: Bool = false,  // It's in an included branch. This isn't kept for unwanted terms.
+  is_excluded: Bool = false,  // It's in an excluded branch.
+  rule: Action? = none,       // The branch rule that names it.
   last_walk: Int = 0,
 }
 
@@ -95,14 +95,17 @@ type Search {
   links_left: Int,
 }
 
+fn links_to_parents(release: Hierarchy) -> Graph {
+  Graph.of(release.terms, (links, term) => {
+    for parent in term.parents { links.add(parent) }
+  })
+}
+
 fn Search.new(release: Hierarchy, is_picked: [Bool], max_links: Int) -> Search {
   require is_picked.size == release.terms.size
 
   holds_picked = release.with_ancestors(is_picked)
-  parents = Graph.of(release.terms, (links, term) => {
-    for parent in term.parents { links.add(parent) }
-  })
-
+  parents = links_to_parents(release)
   children = parents.reversed()
   states = List.filled_by(is_picked.size, at => {
     State { is_picked: is_picked[at], is_unwanted: not holds_picked[at], excluded_by: at }
@@ -311,4 +314,47 @@ fn Search.rules(self) -> List<Rule> {
   }
 
   found
+}
+
+// ## Dropping needless branches
+
+// Returns a definition's branch rules, less those that the rest can do without. An included branch
+// is only kept if it alone has some pick beneath its top, since a `term` rule would do for the top.
+// This takes linear time, so it has no limit of work.
+pub fn needed(release: Hierarchy, is_picked: [Bool], definition: [Rule]) -> List<Rule> {
+  require is_picked.size == release.terms.size
+
+  parents = links_to_parents(release)
+  children = parents.reversed()
+  tops = branch_tops(release, definition, :include)
+  var is_picked_beneath = copy is_picked
+  for top in tops { is_picked_beneath[top] = false }
+
+  included = needed_tops(parents, children, tops, is_picked_beneath)
+  is_included = children.reached(included)
+  excluded = needed_tops(parents, children, branch_tops(release, definition, :exclude), is_included)
+  kept = Set.of(included + excluded)
+  definition.filter(rule => {
+    rule.scope == :branch and release.find(rule.code) is some(top) and kept.has(top)
+  })
+}
+
+// Returns some of these branches, which have all of the flagged terms that any of them has. Each
+// has one that none of the others does.
+fn needed_tops(parents: Graph, children: Graph, tops: [Int], flags: [Bool]) -> List<Int> {
+  // Branches are judged from last to first, so a term's first branch is its last chance.
+  var last_chances = List.filled(tops.size, List<Size>())
+  for at, first in parents.first_goal(tops) {
+    if flags[at] and first is some(index) { last_chances[index].push(at) }
+  }
+
+  var kept = List<Int>(), is_covered = List.filled(flags.size, false)
+  for index, top in reverse tops {
+    if last_chances[index].any(at => not is_covered[at]) {
+      kept.push(top)
+      is_covered = children.extend_reached(is_covered, [top])
+    }
+  }
+
+  kept
 }

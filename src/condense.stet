@@ -55,7 +55,7 @@ fn condense(release: Hierarchy, is_picked: [Bool], max_links: Int = search_links
     shortest = shorter(shortest, complete(release, is_picked, proposed))
   }
 
-  shortest
+  complete(release, is_picked, branches.needed(release, is_picked, shortest))
 }
 
 fn shorter(take first: List<Rule>, take second: List<Rule>) -> List<Rule> {
