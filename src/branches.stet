@@ -264,6 +264,9 @@ fn Search.include_all(edit self, tops: [Int]) {
 // Excludes the branch that has the most of these unwanted terms, then the one that has the most of
 // those that are left, and so on while any has several. A tie goes to the narrower branch.
 fn Search.exclude_together(edit self, terms: [Size]) {
+  // This only shortens a definition, so it may take about as long as reading the release did.
+  @links_left = min(@links_left, 30 * (@states.size + @parents.targets.size))
+
   var is_left = List.filled(@states.size, false), scores = List.filled(@states.size, 0)
   for at in terms {
     is_left[at] = true
