@@ -1295,6 +1295,26 @@ test "the database refuses an approved amendment without its version, and the re
   })
 }
 
+// An amendment of list 1 that would empty it. It's closed by the reviewer, unless it's open.
+fn plain_amendment(version: Int, release_id: Int, status: Str) -> sql.Statement {
+  """
+    insert into amendment (list_id, version, release_id, definition, reason, author_id, status, closed_by, note)
+    values (1, {version}, {release_id}, '\{"rules":[]}', 'A reason', 3, {status},
+      case when {status} <> 'open' then 4 end, case when {status} = 'rejected' then 'No' end)
+    """
+}
+
+test "the database refuses an amendment that's already approved" {
+  with_server(() => {
+    team = Team()
+    list = team.publish("Fractures", team.load("2026", "FX; HIP FX"), "+FX*")
+    expect accept(team.reviewer, list, 1, team.load("2027", "FX; HIP FX")).int_at("version") == 2
+    expect objection(plain_amendment(1, 2, "approved")).contains("amendment_begins_open")
+    expect team.author.get("{list}/versions/2").json_at("rules") == rules_json("+FX*")
+    expect team.approved_codes(list) == "FX HIP"
+  })
+}
+
 test "a list that a build without amendments took to version 2 reads as it did, and can be amended" {
   inserts: [Sql] = [
     "insert into account (name, role) values ('Ann', 'author'), ('Rob', 'reviewer')",
