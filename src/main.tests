@@ -1315,6 +1315,102 @@ test "the database refuses an amendment that's already approved" {
   })
 }
 
+// Each way to add, edit, remove or replace a row that a version's rules or terms come from.
+fn plain_writes() -> List<sql.Statement> {
+  var writes: List<sql.Statement> = [
+    "update code_list set definition = '\{\"rules\":[]}'",
+    "update amendment set definition = '\{\"rules\":[]}'",
+    "update list_version set amendment_id = null, codes = array['FX']",
+    "update term set name = 'Another'",
+    "delete from amendment",
+    """
+      with gone as (delete from code_list returning *)
+      insert into code_list select id, name, drafted_on, '\{"rules":[]}', revision, author_id from gone
+      """,
+    """
+      with gone as (delete from amendment returning *)
+      insert into amendment
+      select id, list_id, version, release_id, '\{"rules":[]}', reason, author_id, status, closed_by from gone
+      """,
+    """
+      with gone as (delete from list_version returning *)
+      insert into list_version (list_id, version, release_id, codes, reviewer_id)
+      select list_id, version, release_id, array['FX'], reviewer_id from gone
+      """,
+  ]
+  for status in ["open", "approved", "rejected", "withdrawn"] {
+    for version in 1..=4 {
+      writes.push(plain_amendment(version, version + 1, status))
+      writes.push("update amendment set status = 'approved', closed_by = 4 where status = 'open'")
+      writes.push("update amendment set status = 'withdrawn', closed_by = 3 where status = 'open'")
+    }
+  }
+
+  writes
+}
+
+test "no plain write changes the rules or terms of a version, however it was approved" {
+  with_server(() => {
+    team = Team()
+    list = team.publish_fractures()
+    expect ["2028", "2029", "2030"].map(label => team.load(label, second_outline)) == [3, 4, 5]
+    expect accept(team.reviewer, list, 1, 2).status() == 201
+    expect team.approve_amendment(team.propose(list, new_rules, 2, 3)).status() == 201
+    expect accept(team.reviewer, list, 3, 4).status() == 201
+
+    paths = ["approved", "versions/1", "versions/2", "versions/3", "versions/4"]
+    before = paths.map(path => team.author.get("{list}/{path}").body)
+    for statement in plain_writes() {
+      _ = objection(statement)
+      expect paths.map(path => team.author.get("{list}/{path}").body) == before
+    }
+  })
+}
+
+// Version 2 was accepted, and version 3 came from amendment 1. Amendment 2 has no version.
+test "on an earlier build's tables, only an amendment that made a version gives it rules" {
+  inserts: [Sql] = [
+    "insert into account (name, role) values ('Tess', 'terminologist'), ('Ann', 'author'), ('Rob', 'reviewer')",
+    "insert into vocabulary (name) values ('Old')",
+    """
+      with added as (
+        insert into release (vocabulary_id, label, term_count)
+        select 1, label, 2 from generate_series(1, 3) label returning id)
+      insert into term select id, 0, 'FX', 'A term', array[]::text[] from added
+      union all select id, 1, 'HIP', 'A term', array['FX'] from added
+      """,
+    """
+      insert into code_list (name, drafted_on, definition, author_id)
+      values ('All', 1, '\{"rules":[\{"action":"include","scope":"branch","code":"FX"}]}', 3)
+      """,
+    """
+      insert into list_version (list_id, version, release_id, codes, reviewer_id)
+      values (1, 1, 1, array['FX', 'HIP'], 4), (1, 2, 2, array['FX', 'HIP'], 4)
+      """,
+    """
+      insert into amendment (list_id, version, release_id, definition, reason, author_id)
+      values (1, 2, 3, '\{"rules":[\{"action":"include","scope":"term","code":"HIP"}]}', 'A reason', 3)
+      """,
+    """
+      with closed as (update amendment set status = 'approved', closed_by = 4)
+      insert into list_version (list_id, version, release_id, codes, reviewer_id, amendment_id)
+      values (1, 3, 3, array['HIP'], 4, 1)
+      """,
+    """
+      insert into amendment (list_id, version, release_id, definition, reason, author_id, status, closed_by)
+      values (1, 1, 2, '\{"rules":[]}', 'A reason', 3, 'approved', 4)
+      """,
+  ]
+  test_db.run(main, database.Migrations.steps[..29], inserts: inserts, () => {
+    expect objection(plain_amendment(3, 3, "approved")).contains("amendment_begins_open")
+    versions = [1, 2, 3].map(version => admin().get("/lists/1/versions/{version}"))
+    expect versions.map(reply => codes_at(reply, "terms")) == ["FX HIP", "FX HIP", "HIP"]
+    expect versions.map(reply => reply.json_at("rules"))
+      == ["+FX*", "+FX*", "+HIP"].map(text => rules_json(text))
+    expect codes_at(admin().get("/amendments/1"), "leaving") == "FX"
+  })
+}
+
 test "a list that a build without amendments took to version 2 reads as it did, and can be amended" {
   inserts: [Sql] = [
     "insert into account (name, role) values ('Ann', 'author'), ('Rob', 'reviewer')",
