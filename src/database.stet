@@ -205,7 +205,6 @@ pub Migrations is db.Schema {
       "add_version_amendment",
       "alter table list_version add column amendment_id bigint references amendment",
     ),
-    // A version's rules are found by the approved amendments, so each has to come with its version.
     db_rules.on_update(
       "approved_amendment_has_version",
       "amendment",
@@ -225,5 +224,13 @@ pub Migrations is db.Schema {
             and version = new.version - 1 and release_id = new.release_id)
         """,
     ),
+    // The rules about closing an amendment only see updates.
+    db_rules.on_insert("amendment_begins_open", "amendment", "new.status = 'open'").ignorable(),
+    // A foreign key would let one statement delete the row and insert it again with other rules.
+    db_rules.on_delete(
+      "approved_list_is_kept",
+      "code_list",
+      "not exists (select 1 from list_version where list_id = old.id)",
+    ).ignorable(),
   ]
 }

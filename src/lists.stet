@@ -27,13 +27,14 @@ pub data ListAsOf is Row { name: Text, definition: json.AsText<Definition> }
 pub fn ListAsOf.rules(self) -> [Rule] { @definition.value.rules }
 
 // Returns the list with the rules of a version that's been saved. They're those of the last
-// amendment that was approved up to that version, or else the draft's, so they never change.
+// amendment that made a version up to that one, or else the draft's, so they never change.
 pub fn as_of(id: Int, version: Int) -> ListAsOf {
   error.found(db.one<ListAsOf>("""
     select name, coalesce(
-      (select definition from {access.amendments()}
-        where list_id = {id} and version < {version} and status = 'approved'
-        order by version desc limit 1),
+      (select definition from {access.amendments()} where id = (
+        select amendment_id from {access.versions()}
+        where list_id = {id} and version <= {version} and amendment_id is not null
+        order by version desc limit 1)),
       definition) as definition
     from {access.lists()} where id = {id}
     """))
