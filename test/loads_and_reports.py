@@ -1,0 +1,112 @@
+#!/usr/bin/env python3
+"""Has large loads and large reports meet on the built server, whose memory can't hold them all.
+
+    loads_and_reports.py [largest]
+
+The largest has releases of a million terms on 4 GB. Otherwise both are a sixteenth of that.
+"""
+import contextlib
+import hashlib
+import http.client
+import itertools
+import sys
+import time
+from concurrent.futures import ThreadPoolExecutor
+
+from service import PORT, account, call, encode, serving
+
+SCALE = 1 if sys.argv[1:] == ["largest"] else 16
+names = map(str, itertools.count())
+background = ThreadPoolExecutor(400)
+
+
+def branch(code):
+    return [{"action": "include", "scope": "branch", "code": code}]
+
+
+def findings(letter):
+    """A tree in which each term has eight children, and every other term is also under the root."""
+    def code(number):
+        return f"{letter}{number}" if number else "ROOT"
+
+    return [{"code": "ROOT", "name": "Root"}] + [
+        {"code": code(number), "name": f"Invented clinical finding number {number} of the left side",
+         "parents": [code(number // 8)] + ["ROOT"] * (number >= 9 and number % 2)}
+        for number in range(1, 1_000_000 // SCALE)]
+
+
+def fetch(token, path, body=None, after=0):
+    """Returns the status, and a hash of the reply, which may be too large to parse."""
+    time.sleep(after)
+    connection = http.client.HTTPConnection("127.0.0.1", PORT, timeout=600)
+    headers = {"authorization": f"Bearer {token}", "content-type": "application/json"}
+    connection.request("POST" if body else "GET", path, body, headers)
+    response, digest = connection.getresponse(), hashlib.sha256()
+    while chunk := response.read(1 << 20):
+        digest.update(chunk)
+    return response.status, digest.hexdigest()
+
+
+def add_vocabulary():
+    """Returns the path of its releases."""
+    return f"/vocabularies/{call(terminologist, '/vocabularies', {'name': next(names)})['id']}/releases"
+
+
+def publish(earlier, later, rules):
+    """Loads both releases, and approves a list on the earlier. Returns its path and the later's id."""
+    vocabulary = add_vocabulary()
+    first, second = (call(terminologist, vocabulary, {"label": next(names), "terms": terms})["id"]
+                     for terms in [earlier, later])
+    path = f"/lists/{call(author, '/lists', {'name': next(names), 'release_id': first, 'rules': rules})['id']}"
+    call(reviewer, f"{path}/approve", {"revision": 1})
+    return path, second
+
+
+def differences(earlier, later, rules):
+    """Returns the path of the report on a new list."""
+    return "%s/differences/%d" % publish(earlier, later, rules)
+
+
+@contextlib.contextmanager
+def loading(count, after=0):
+    """Sends the large release to this many vocabularies at once. They all have to load."""
+    vocabularies = [add_vocabulary() for _ in range(count)]
+    loads = [background.submit(fetch, terminologist, path, LOAD, after) for path in vocabularies]
+    yield
+    statuses = [load.result()[0] for load in loads]
+    assert statuses == [201] * count, f"the loads got {statuses}"
+
+
+def small_work():
+    """None of this may wait for loads or large reports. The time is only checked at full size."""
+    began = time.monotonic()
+    one = [{"code": "ONE", "name": "One"}]
+    path, later = publish(one, one, branch("ONE"))
+    assert call(author, f"{path}/approved")["terms"] == one
+    assert call(reviewer, f"{path}/differences/{later}")["entering"] == []
+    assert SCALE > 1 or time.monotonic() - began < 5
+
+
+def loads_first(report, alone):
+    with loading(8):
+        answer = background.submit(fetch, reviewer, report, after=2 / SCALE)
+        time.sleep(4 / SCALE)
+        small_work()
+    assert answer.result() == alone, f"the report got {answer.result()[0]}"
+
+
+def report_first(report, alone):
+    with loading(8, after=2 / SCALE):
+        answer = fetch(reviewer, report)
+    assert (fetch(reviewer, report) if answer[0] == 503 else answer) == alone
+
+
+LOAD = encode({"label": "A", "terms": findings("C")})
+
+with serving(STET_MEMORY=f"{4096 // SCALE}M"):
+    terminologist, author, reviewer = map(account, ["terminologist", "author", "reviewer"])
+    replaced = differences(findings("C"), findings("D"), branch("ROOT"))
+    alone = fetch(reviewer, replaced)
+    assert alone[0] == 200
+    loads_first(replaced, alone)
+    report_first(replaced, alone)
