@@ -9,6 +9,7 @@ import contextlib
 import hashlib
 import http.client
 import itertools
+import random
 import sys
 import time
 from concurrent.futures import ThreadPoolExecutor
@@ -16,6 +17,7 @@ from concurrent.futures import ThreadPoolExecutor
 from service import PORT, account, call, encode, serving
 
 SCALE = 1 if sys.argv[1:] == ["largest"] else 16
+rng = random.Random(1)
 names = map(str, itertools.count())
 background = ThreadPoolExecutor(400)
 
@@ -101,6 +103,51 @@ def report_first(report, alone):
     assert (fetch(reviewer, report) if answer[0] == 503 else answer) == alone
 
 
+# Each of these makes a report large in another way, and returns its path.
+
+def term(code, parents=(), name="A term"):
+    return {"code": code, "name": name, "parents": list(parents)}
+
+
+def long_names():
+    terms = [term(f"T{number}", name="n" * 4000) for number in range(30_000 // SCALE)]
+    return differences(terms, terms, branch("T0"))
+
+
+def few_terms_with_many_links():
+    tops = [f"P{number:049}" for number in range(100)]
+    earlier, later = ([*map(term, tops), *(term(f"{letter}{number:049}", tops) for number in range(4_000 // SCALE))]
+                      for letter in "CD")
+    return differences(earlier, later, [rule for top in tops for rule in branch(top)])
+
+
+def many_old_rules():
+    return differences([term("A")], [term("B")], branch("A") * (2_000_000 // SCALE))
+
+
+def many_new_rules():
+    path, later = publish([term("A")], [term("A")], [])
+    proposal = {"version": 1, "release_id": later, "rules": branch("A") * (2_000_000 // SCALE), "reason": "Long"}
+    return f"/amendments/{call(author, f'{path}/amendments', proposal)['id']}"
+
+
+def small_but_replaced():
+    return differences(findings("C")[:5_000], findings("D")[:5_000], branch("ROOT"))
+
+
+def no_load_fails(report, count):
+    """Loads arrive before a crowd of these reports, and at drawn moments while it's under way."""
+    began = time.monotonic()
+    expected = fetch(reviewer, report)
+    seconds = time.monotonic() - began
+    assert expected[0] == 200
+
+    with loading(2), loading(3, after=rng.uniform(0, seconds)), loading(3, after=rng.uniform(0, 3 * seconds)):
+        answers = list(background.map(lambda _: fetch(reviewer, report), range(count)))
+    assert expected in answers and all(answer == expected or answer[0] == 503 for answer in answers), \
+        f"the reports got {[status for status, _ in answers]}"
+
+
 LOAD = encode({"label": "A", "terms": findings("C")})
 
 with serving(STET_MEMORY=f"{4096 // SCALE}M"):
@@ -110,3 +157,8 @@ with serving(STET_MEMORY=f"{4096 // SCALE}M"):
     assert alone[0] == 200
     loads_first(replaced, alone)
     report_first(replaced, alone)
+
+    no_load_fails(replaced, 3)
+    for kind in [long_names, few_terms_with_many_links, many_old_rules, many_new_rules]:
+        no_load_fails(kind(), 16)
+    no_load_fails(small_but_replaced(), 200)
