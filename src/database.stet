@@ -232,5 +232,33 @@ pub Migrations is db.Schema {
       "code_list",
       "not exists (select 1 from list_version where list_id = old.id)",
     ).ignorable(),
+    // Work has to know how large a release is before it reads it. The database measures each one,
+    // so that none is missed, even if an older build loads it.
+    db.step(
+      "create_release_extent",
+      """
+        create table release_extent (
+          release_id bigint primary key references release,
+          link_count bigint not null,
+          name_bytes bigint not null,
+          longest_code bigint not null);
+        create function measure_release(id bigint) returns void
+        language sql set search_path from current set enable_seqscan = off as $$
+          insert into release_extent
+          select id, coalesce(sum(cardinality(parents)), 0), coalesce(sum(octet_length(name)), 0),
+            coalesce(max(octet_length(code)), 0)
+          from term where release_id = id on conflict do nothing
+        $$;
+        create function release_is_measured() returns trigger
+        language plpgsql set search_path from current as $$ begin
+          perform measure_release(new.id);
+          return null;
+        end $$;
+        create constraint trigger release_is_measured after insert on release initially deferred
+        for each row execute function release_is_measured()
+        """,
+    ).ignorable(),
+    db.step("measure_releases", "do $$ begin perform measure_release(id) from release; end $$")
+      .ignorable(),
   ]
 }

@@ -299,6 +299,22 @@ test "the database refuses a release that lacks some of its terms" {
   })
 }
 
+test "each release is measured, even one that an earlier build loaded" {
+  inserts: [Sql] = [
+    "insert into vocabulary (name) values ('Old')",
+    """
+      with added as (
+        insert into release (vocabulary_id, label, term_count) values (1, 'Old', 1) returning id)
+      insert into term select id, 0, 'ab', 'Née', array[]::text[] from added
+      """,
+  ]
+  test_db.run(main, database.Migrations.steps[..29], inserts: inserts, () => {
+    expect Team().load("New", "a; bone a; c a bone") == 2
+    expect test_db.rows("select release_extent::text from release_extent order by release_id")
+      == [["(1,0,4,2)"], ["(2,3,33,4)"]]
+  })
+}
+
 test "when two releases are loaded at once, each has just its own terms" {
   with_server(() => {
     team = Team()
