@@ -23,7 +23,10 @@ pub Role is Row
 pub const admin_id = 1
 
 // That account's one token is a setting, and has no hash here. Every other is stored, as its hash.
-pub type Credential { account_id: Int, token_hash: [u8; 32]? }
+pub type Credential { account_id: Int, role: Role, token_hash: [u8; 32]? }
+
+// Nobody else may take a place among the loads, since one that's sent slowly holds up others.
+pub fn Credential.may_load(self) -> Bool { @role == :terminologist }
 
 data TokenOwner is Row { id: Int, role: Role }
 
@@ -35,7 +38,10 @@ pub fn sign_in(request: http.SignInRequest, admin_token: keys.Key) -> auth.SignI
   if proof is not none {
     return auth.by_proof_lookup_with_id(
       proof,
-      _ => :found(Credential { account_id: admin_id, token_hash: none }, Int(Role.admin)),
+      _ => :found(
+        Credential { account_id: admin_id, role: :admin, token_hash: none },
+        Int(Role.admin),
+      ),
       credential => "{credential.account_id}",
     )
   }
@@ -45,7 +51,7 @@ pub fn sign_in(request: http.SignInRequest, admin_token: keys.Key) -> auth.SignI
 
 fn find_owner(take hash: [u8; 32]) -> auth.LookupResult<Credential> {
   owner = Accounts.whole().find_by_token<TokenOwner>("token_hash", hash) else return :unknown
-  :found(Credential { account_id: owner.id, token_hash: hash }, Int(owner.role))
+  :found(Credential { account_id: owner.id, role: owner.role, token_hash: hash }, Int(owner.role))
 }
 
 // This runs in a write's transaction, which may begin minutes after its caller signed in. It takes
@@ -139,6 +145,11 @@ pub fn releases() -> sql.Rows<Releases> { Releases.rows().read_only() }
 pub fn writable_releases(_: Terminologist) -> sql.Writable<Releases, sql.Everyone> {
   Releases.rows()
 }
+
+pub type ReleaseExtents {}
+ReleaseExtents is tables.Shared { name = "release_extent" }
+
+pub fn release_extents() -> sql.Rows<ReleaseExtents> { ReleaseExtents.rows().read_only() }
 
 pub type Terms {}
 Terms is tables.Shared { name = "term" }

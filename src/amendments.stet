@@ -59,6 +59,12 @@ fn Amendment.read_rules(self) -> List<Rule> {
   stored.value.rules
 }
 
+fn Amendment.rule_count(self) -> Int {
+  row.required(db.one<Int>("""
+    select jsonb_array_length(definition -> 'rules') from {access.amendments()} where id = {@id}
+    """))
+}
+
 // ## Proposing
 
 data Proposal is Json { version: Int, release_id: Int, rules: List<Rule>, reason: Remark }
@@ -195,7 +201,8 @@ data Report is Json {
 fn show_amendment(_: SignedIn<Credential>, request: Request, id: Int) -> http.Response {
   amendment = find(id)
   current = releases.find(versions.find(amendment.list_id, amendment.version).release_id)
-  (earlier, later) = releases.read_both(current, releases.find(amendment.release_id))
+  rule_count = lists.rule_count(amendment.list_id, amendment.version) + amendment.rule_count()
+  (earlier, later) = releases.read_both(current, releases.find(amendment.release_id), rule_count)
   (list, new_rules) = (lists.as_of(amendment.list_id, amendment.version), amendment.read_rules())
 
   // The report borrows from the releases, so it can only leave `compute` as JSON.

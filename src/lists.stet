@@ -29,7 +29,18 @@ pub fn ListAsOf.rules(self) -> [Rule] { @definition.value.rules }
 // Returns the list with the rules of a version that's been saved. They're those of the last
 // amendment that made a version up to that one, or else the draft's, so they never change.
 pub fn as_of(id: Int, version: Int) -> ListAsOf {
-  error.found(db.one<ListAsOf>("""
+  error.found(db.one<ListAsOf>("select * from {row_as_of(id, version)}"))
+}
+
+// How many rules `as_of` would return, without the memory that it takes to read them.
+pub fn rule_count(id: Int, version: Int) -> Int {
+  error.found(
+    db.one<Int>("select jsonb_array_length(definition -> 'rules') from {row_as_of(id, version)}")
+  )
+}
+
+fn row_as_of(id: Int, version: Int) -> sql.Rows<ListAsOf> {
+  """
     select name, coalesce(
       (select definition from {access.amendments()} where id = (
         select amendment_id from {access.versions()}
@@ -37,7 +48,7 @@ pub fn as_of(id: Int, version: Int) -> ListAsOf {
         order by version desc limit 1)),
       definition) as definition
     from {access.lists()} where id = {id}
-    """))
+    """
 }
 
 pub fn check_exists(edit tx: db.Tx, id: Int) {

@@ -108,6 +108,7 @@ fn main() {
           request => access.sign_in(request, admin_token),
           api.errors,
           add_routes,
+          order: releases.LoadsWaitFirst {},
         )
       }
     })

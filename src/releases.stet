@@ -3,16 +3,17 @@ import error
 import json { Json }
 import sql { Row }
 import server/db { Page, Tx }
-import server/http { CallKey, Created, Request, SignedIn }
+import server/http { CallKey, Created, Order, Request, SignedIn }
+import server/row
 import server/verbs { Verbs }
 import ./access { Credential, Terminologist }
 import ./api { Added, Name, Paging }
 import ./hierarchy { Code, Entry, Flaw, Hierarchy }
-import ./turns
+import ./turns { Extent }
 import ./vocabularies
 
 pub fn add_routes(edit router: http.Router<Credential>) {
-  loading = http.Options { max_body: 128 << 20, memory: 2 << 30, cpu: 30s, time_limit: 10m }
+  loading = http.Options { max_body: max_body_bytes, memory: 2 << 30, cpu: 30s, time_limit: 10m }
   router.with(loading, group => {
     group.change_after("POST /vocabularies/:id/releases", check_release, add_release)
   })
@@ -42,6 +43,7 @@ const batch_size = 10_000
 
 const max_terms = 1_000_000
 const max_links = 2_000_000
+const max_body_bytes = 128 << 20
 
 type Entries = List<Entry> where 1 <= it.size <= max_terms, "must have 1 to 1,000,000 terms"
 data NewRelease is Json { label: Name, terms: Entries }
@@ -50,6 +52,33 @@ data NewRelease is Json { label: Name, terms: Entries }
 data TermRow is Row { release_id: Int, position: Int, code: Text, name: Text, parents: List<Code> }
 
 data Checked { vocabulary_id: Int, label: Name, entries: List<Entry> }
+
+// The usual order of a request's steps, except that a load waits for room before its body is read.
+pub data LoadsWaitFirst {}
+
+pub LoadsWaitFirst is Order<Credential> {
+  fn answer(
+    self,
+    edit arrived: http.Arrived<Credential>,
+    steps: http.OrderSteps<Credential>,
+  ) -> http.Response {
+    if is_load(arrived) and arrived.caller() is some(caller) and caller.may_load() {
+      // A body that doesn't state its size may be the largest.
+      body_bytes = arrived.request().header("content-length")?.to_int() else max_body_bytes
+      if body_bytes <= max_body_bytes { turns.wait_to_receive(body_bytes) }
+    }
+
+    http.UsualOrder {}.answer(edit arrived, steps)
+  }
+}
+
+fn is_load(arrived: http.Arrived<Credential>) -> Bool {
+  request = arrived.request()
+  request.method == "POST"
+    and request.has_body()
+    and arrived.routes_at(request.path)
+      .any(route => arrived.pattern(route) == "/vocabularies/:id/releases")
+}
 
 // This takes seconds for the largest release, so it runs off the core and before the transaction.
 fn check_release(
@@ -123,8 +152,25 @@ pub fn named_in_body(id: Int) -> Release {
   }
 }
 
+fn Release.extent(self) -> Extent {
+  row.required(db.one<Extent>("""
+    select {@term_count}::bigint as term_count, link_count, name_bytes, longest_code
+    from {access.release_extents()} where release_id = {@id}
+    """))
+}
+
 pub fn Release.read_hierarchy(self) -> Hierarchy {
-  turns.wait_to_calculate(@term_count)
+  turns.wait_to_calculate([@extent()], rule_count: 0)
+  @read_terms()
+}
+
+// Reads two releases in one turn, which has room for a report on both and on this many rules.
+pub fn read_both(earlier: Release, later: Release, rule_count: Int) -> (Hierarchy, Hierarchy) {
+  turns.wait_to_calculate([earlier.extent(), later.extent()], rule_count)
+  (earlier.read_terms(), later.read_terms())
+}
+
+fn Release.read_terms(self) -> Hierarchy {
   var terms = Hierarchy.empty()
   for start in 0..@term_count by batch_size {
     end = min(start + batch_size, @term_count)
@@ -139,12 +185,6 @@ pub fn Release.read_hierarchy(self) -> Hierarchy {
 
   if terms.terms.size != @term_count { fail error.new(500, "a release lacks some of its terms") }
   terms
-}
-
-// Reads two releases in one turn, which has room for both.
-pub fn read_both(earlier: Release, later: Release) -> (Hierarchy, Hierarchy) {
-  turns.wait_to_calculate(earlier.term_count + later.term_count)
-  (earlier.read_hierarchy(), later.read_hierarchy())
 }
 
 // ## Finding terms by their codes

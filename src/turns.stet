@@ -4,22 +4,55 @@
 // Each copy of the server has its own lines, so it's `access.lock_vocabulary` that keeps releases
 // in order, and not this.
 import error
+import sql { Row }
 import tasks { UnitId }
 
 // A request of this size is over in a moment, so it doesn't wait behind large ones.
 const max_small_bytes = 64 << 10
 const max_small_terms = 10_000
+const max_small_memory = 64 << 20
 
 // The memory that work is expected to take. These were measured with short codes and names.
 const memory_per_body_byte = 7
 const memory_per_term = 300
 
+// The library refuses a request whose handler hasn't begun after 30 s.
+const max_wait_for_body = 25s
+
+// How large a release is.
+pub data Extent is Row { term_count: Int, link_count: Int, name_bytes: Int, longest_code: Int }
+
+// The most memory that work on these releases may take. That's for a report that replaces every
+// term, and so has each term, link and rule, first as a value and then as JSON.
+fn most_memory(releases: [Extent], rule_count: Int) -> Int {
+  longest_code = releases.map(each => each.longest_code).max() else 0
+  item_count = rule_count + releases.sum(each => each.term_count + each.link_count)
+  item_count * (400 + 8 * longest_code) + 8 * releases.sum(each => each.name_bytes)
+}
+
+type Side = load | calculation
+
 // A request that needs several of these joins them in this order, so none waits for one behind it.
-type Line = vocabulary(Int) | small_loads | large_loads | load_memory | calculation_memory
+type Line =
+  | small_calculations
+  | calculation_memory
+  // Large loads and calculations only go together while the loads' bodies, and the most that the
+  // calculations may take, fit in this one room. Otherwise each waits for those of the other side
+  // that came first. When memory runs short, the runtime stops whichever request grows next, so a
+  // load is only safe if that can't happen.
+  | together(Side)
+  | vocabulary(Int)
+  | small_loads
+  | large_loads
+  | load_memory
+
+fn Line.shares_room_with(self, other: Line) -> Bool {
+  self == other or (self is :together(_) and other is :together(_))
+}
 
 // A request keeps its place until it ends, however it ends. Stet warns that all accounts share the
 // lines, which is safe because a place holds none of their data.
-data Place { line: Line, request: UnitId, size: Int }
+data Place { line: Line, request: UnitId, size: Int, is_waiting: Bool = true }
 
 pub port type Places { connections: Int, memory: Int, oldest_first: List<Place> = [] }
 pub locked port Turns = Places
@@ -28,14 +61,16 @@ pub fn Places.new(connections: Int, memory: Int) -> Places { Places { connection
 
 // The total size of the requests in a line that may go at once. The library keeps two connections
 // from transactions, and loads leave a quarter of the rest. It stops requests once two thirds of
-// the memory is in use, and lets bodies take a quarter.
+// the memory is in use, and lets bodies and replies take a quarter.
 fn Places.room(self, line: Line) -> Int {
   match line {
+    :small_calculations => @memory / 8
+    :calculation_memory => @memory / 4
+    :together(_) => @memory / 4
     :vocabulary(_) => 1
     :small_loads => (@connections - 2) / 4
     :large_loads => (@connections - 2) / 2
     :load_memory => @memory / 8
-    :calculation_memory => @memory / 4
   }
 }
 
@@ -48,41 +83,73 @@ internal fn Places.join(edit self, line: Line, size: Int) -> List<UnitId> uses t
     else @oldest_first.size
   if at == @oldest_first.size { @oldest_first.push(Place { line, request, size }) }
 
-  var room = @room(line) - @oldest_first[at].size, in_the_way = List<UnitId>()
+  var room = @room(line) - @oldest_first[at].size
+  var in_the_way = List<UnitId>(), other_side = List<UnitId>()
   for place in reverse @oldest_first[..at] {
-    if place.line != line { continue }
+    if not place.line.shares_room_with(line) { continue }
     room -= place.size
     if room < 0 { in_the_way.push(place.request) }
+    if place.line != line { other_side.push(place.request) }
   }
 
+  if line is :together(_) and room < 0 { in_the_way = other_side }
+  @oldest_first[at].is_waiting = not in_the_way.is_empty()
   in_the_way
 }
 
-fn wait_in(line: Line, size: Int = 1) {
+// Sends each calculation that's still waiting for loads behind all of those that have arrived.
+internal fn Places.let_loads_pass(edit self) {
+  @oldest_first.sort_by(place => place.line == :together(:calculation) and place.is_waiting)
+}
+
+// Returns whether the caller's turn came within this time. It keeps its place either way.
+fn has_turn_within(limit: Duration, line: Line, size: Int) -> Bool {
+  began = Clock.monotonic()
   loop {
     in_the_way = Turns.join(line, size)
-    nearest = in_the_way.first() else return
+    nearest = in_the_way.first() else return true
+    time_left = limit - (Clock.monotonic() - began)
+    if time_left <= 0s { return false }
 
     // Another may end first and make room, so this looks again, but less often from far back.
-    if nearest.end_notify().wait(100ms * in_the_way.size) is :canceled | :malformed {
+    pause = min(100ms * in_the_way.size, time_left)
+    if nearest.end_notify().wait(pause) is :canceled | :malformed {
       fail error.new(503, "a request was stopped while it waited for others")
     }
   }
 }
 
+fn wait_in(line: Line, size: Int = 1) { _ = has_turn_within(forever, line, size) }
+
 // ## Taking a turn
 // Each turn lasts until the caller's request ends.
 
+// Call this before reading a load's body, which would take the room of a report that's ahead of it.
+// If it can't wait any longer, the reports that haven't begun have to wait for it instead.
+pub fn wait_to_receive(body_bytes: Int) {
+  if body_bytes <= max_small_bytes { return }
+  if not has_turn_within(max_wait_for_body, :together(:load), body_bytes) { Turns.let_loads_pass() }
+}
+
 // Call this before parsing the body.
 pub fn wait_to_load(vocabulary_id: Int, body_bytes: Int) {
+  is_small = body_bytes <= max_small_bytes
+  if not is_small { wait_in(:together(:load), body_bytes) }
   wait_in(:vocabulary(vocabulary_id))
-  if body_bytes <= max_small_bytes { return wait_in(:small_loads) }
+  if is_small { return wait_in(:small_loads) }
 
   wait_in(:large_loads)
   wait_in(:load_memory, body_bytes * memory_per_body_byte)
 }
 
-// For work on whole releases. A request has one turn, so its first call has to count all of them.
-pub fn wait_to_calculate(term_count: Int) {
-  if term_count > max_small_terms { wait_in(:calculation_memory, term_count * memory_per_term) }
+// For work on whole releases, and on this many stored rules. A request has one turn, so its one
+// call has to count all of them.
+pub fn wait_to_calculate(releases: [Extent], rule_count: Int) {
+  most = most_memory(releases, rule_count)
+  if most <= max_small_memory and releases.all(each => each.term_count <= max_small_terms) {
+    return wait_in(:small_calculations, most)
+  }
+
+  wait_in(:calculation_memory, releases.sum(each => each.term_count) * memory_per_term)
+  wait_in(:together(:calculation), most)
 }

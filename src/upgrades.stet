@@ -59,7 +59,8 @@ fn show_differences(
   release_id: Int,
 ) -> http.Response {
   (version, release) = (versions.in_force(id), releases.find(release_id))
-  (earlier, later) = releases.read_both(release_before(version, release), release)
+  current = release_before(version, release)
+  (earlier, later) = releases.read_both(current, release, lists.rule_count(id, version.version))
   list = lists.as_of(id, version.version)
 
   // The report borrows from the releases, so it can only leave `compute` as JSON.
