@@ -202,17 +202,16 @@ fn show_amendment(_: SignedIn<Credential>, request: Request, id: Int) -> http.Re
   amendment = find(id)
   current = releases.find(versions.find(amendment.list_id, amendment.version).release_id)
   rule_count = lists.rule_count(amendment.list_id, amendment.version) + amendment.rule_count()
-  (earlier, later) = releases.read_both(current, releases.find(amendment.release_id), rule_count)
-  (list, new_rules) = (lists.as_of(amendment.list_id, amendment.version), amendment.read_rules())
+  releases.report_on(current, releases.find(amendment.release_id), rule_count, (earlier, later) => {
+    (list, new_rules) = (lists.as_of(amendment.list_id, amendment.version), amendment.read_rules())
 
-  // The report borrows from the releases, so it can only leave `compute` as JSON.
-  body = request.compute(() => json.encode(Report {
-    amendment: format.Flat(amendment),
-    rules: new_rules,
-    from_release_id: current.id,
-    effects: format.Flat(effects.of(earlier, later, list.rules(), new_rules)),
-    idle_rules: upgrades.idle_rules(later, new_rules),
-  }))
-
-  http.json(200, body)
+    // The report borrows from the releases, so it can only leave `compute` as JSON.
+    request.compute(() => json.encode(Report {
+      amendment: format.Flat(amendment),
+      rules: new_rules,
+      from_release_id: current.id,
+      effects: format.Flat(effects.of(earlier, later, list.rules(), new_rules)),
+      idle_rules: upgrades.idle_rules(later, new_rules),
+    }))
+  })
 }

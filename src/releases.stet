@@ -164,10 +164,16 @@ pub fn Release.read_hierarchy(self) -> Hierarchy {
   @read_terms()
 }
 
-// Reads two releases in one turn, which has room for a report on both and on this many rules.
-pub fn read_both(earlier: Release, later: Release, rule_count: Int) -> (Hierarchy, Hierarchy) {
+// Replies with the JSON that `write` makes of two releases, in a turn that has room for a report on
+// both and on this many rules.
+pub fn report_on(
+  earlier: Release,
+  later: Release,
+  rule_count: Int,
+  write: fn(Hierarchy, Hierarchy) -> Text fails error.Error,
+) -> http.Response {
   turns.wait_to_calculate([earlier.extent(), later.extent()], rule_count)
-  (earlier.read_terms(), later.read_terms())
+  http.json(200, turns.giving_way_to_loads(() => write(earlier.read_terms(), later.read_terms())))
 }
 
 fn Release.read_terms(self) -> Hierarchy {

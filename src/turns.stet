@@ -16,8 +16,10 @@ const max_small_memory = 64 << 20
 const memory_per_body_byte = 7
 const memory_per_term = 300
 
-// The library refuses a request whose handler hasn't begun after 30 s.
-const max_wait_for_body = 25s
+// How long a load waits before its body is read, and then for reports to stop. The library refuses
+// a request whose handler hasn't begun after 30 s.
+const max_wait_to_receive = 25s
+const max_wait_for_stops = 3s
 
 // How large a release is.
 pub data Extent is Row { term_count: Int, link_count: Int, name_bytes: Int, longest_code: Int }
@@ -52,7 +54,13 @@ fn Line.shares_room_with(self, other: Line) -> Bool {
 
 // A request keeps its place until it ends, however it ends. Stet warns that all accounts share the
 // lines, which is safe because a place holds none of their data.
-data Place { line: Line, request: UnitId, size: Int, is_waiting: Bool = true }
+data Place {
+  line: Line,
+  request: UnitId,
+  size: Int,
+  is_waiting: Bool = true,
+  must_give_way: Bool = false,
+}
 
 pub port type Places { connections: Int, memory: Int, oldest_first: List<Place> = [] }
 pub locked port Turns = Places
@@ -97,9 +105,20 @@ internal fn Places.join(edit self, line: Line, size: Int) -> List<UnitId> uses t
   in_the_way
 }
 
-// Sends each calculation that's still waiting for loads behind all of those that have arrived.
-internal fn Places.let_loads_pass(edit self) {
+// For a load that can't wait any longer. The calculations that haven't begun go behind every load,
+// and if that isn't enough, the rest are told to give way.
+internal fn Places.make_way(edit self, body_bytes: Int) uses tasks {
   @oldest_first.sort_by(place => place.line == :together(:calculation) and place.is_waiting)
+  if @join(:together(:load), body_bytes).is_empty() { return }
+
+  for edit place in @oldest_first {
+    if place.line == :together(:calculation) and not place.is_waiting { place.must_give_way = true }
+  }
+}
+
+internal fn Places.must_give_way(self) -> Bool uses tasks {
+  request = tasks.current_unit()
+  @oldest_first.any(place => place.request == request and place.must_give_way)
 }
 
 // Returns whether the caller's turn came within this time. It keeps its place either way.
@@ -124,11 +143,14 @@ fn wait_in(line: Line, size: Int = 1) { _ = has_turn_within(forever, line, size)
 // ## Taking a turn
 // Each turn lasts until the caller's request ends.
 
-// Call this before reading a load's body, which would take the room of a report that's ahead of it.
-// If it can't wait any longer, the reports that haven't begun have to wait for it instead.
+// Call this before reading a load's body. Beside a large report, reading it could run out of
+// memory, or take the room for that report's reply.
 pub fn wait_to_receive(body_bytes: Int) {
   if body_bytes <= max_small_bytes { return }
-  if not has_turn_within(max_wait_for_body, :together(:load), body_bytes) { Turns.let_loads_pass() }
+  if has_turn_within(max_wait_to_receive, :together(:load), body_bytes) { return }
+
+  Turns.make_way(body_bytes)
+  _ = has_turn_within(max_wait_for_stops, :together(:load), body_bytes)
 }
 
 // Call this before parsing the body.
@@ -152,4 +174,20 @@ pub fn wait_to_calculate(releases: [Extent], rule_count: Int) {
 
   wait_in(:calculation_memory, releases.sum(each => each.term_count) * memory_per_term)
   wait_in(:together(:calculation), most)
+}
+
+// Runs a report, and fails with 503 if it keeps a load waiting for too long. Other calculations go
+// on, since one takes too little memory to keep a body from being read.
+pub fn giving_way_to_loads(report: fn() -> Text fails error.Error) -> Text {
+  tasks.cancel_when(report, wait_until_told_to_give_way) catch e {
+    if Turns.must_give_way() {
+      fail error.new(503, "a report kept a load waiting for too long")
+    }
+
+    fail e
+  }
+}
+
+fn wait_until_told_to_give_way() {
+  while not Turns.must_give_way() and not tasks.is_canceled() { _ = tasks.sleep(200ms) }
 }

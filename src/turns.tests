@@ -84,6 +84,36 @@ fn seconds_waited(jobs: [Job]) -> List<(Int, Int)> {
   waits(jobs, 4 << 30, 10s).map(each => (each.for_body.seconds(), each.for_turn.seconds()))
 }
 
+test "a report that keeps a load waiting too long is turned away, and a small one isn't" {
+  with Turns = Places(connections: 16, memory: 4 << 30) {
+    began = Clock.monotonic()
+    ends = tasks.map_index(3, at => {
+      _ = tasks.sleep(1ms * at)
+      outcome = tasks.isolated(() => {
+        if at < 2 { return slow_report(plain([1_000_000, 100][at])) }
+        wait_to_receive(128 << 20)
+        wait_to_load(1, 128 << 20)
+        "loading"
+      })
+
+      (outcome, (Clock.monotonic() - began).seconds())
+    })
+
+    expect ends == [("503", 25), ("given", 60), ("loading", 25)]
+  }
+}
+
+fn slow_report(release: Extent) -> Text {
+  wait_to_calculate([release, release], rule_count: 0)
+  giving_way_to_loads(() => {
+    _ = tasks.sleep(1m)
+    if tasks.is_canceled() { fail error.new(504, "it was canceled") }
+    "given"
+  }) catch e {
+    "{e.status}"
+  }
+}
+
 type Thousands = Int where 11 <= it <= 1000
 type DrawnJob = load(is_to_first: Bool, size: Thousands) | report(size: Thousands)
 type DrawnJobs = List<DrawnJob> where it.size <= 10

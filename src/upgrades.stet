@@ -60,24 +60,23 @@ fn show_differences(
 ) -> http.Response {
   (version, release) = (versions.in_force(id), releases.find(release_id))
   current = release_before(version, release)
-  (earlier, later) = releases.read_both(current, release, lists.rule_count(id, version.version))
-  list = lists.as_of(id, version.version)
+  releases.report_on(current, release, lists.rule_count(id, version.version), (earlier, later) => {
+    list = lists.as_of(id, version.version)
 
-  // The report borrows from the releases, so it can only leave `compute` as JSON.
-  body = request.compute(() => {
-    found = differences.compare(earlier, later, list.rules())
-    json.encode(Report {
-      version: version.version,
-      from_release_id: version.release_id,
-      release_id,
-      entering: take found.entering,
-      leaving: take found.leaving,
-      links: take found.links,
-      idle_rules: idle_rules(later, list.rules()),
+    // The report borrows from the releases, so it can only leave `compute` as JSON.
+    request.compute(() => {
+      found = differences.compare(earlier, later, list.rules())
+      json.encode(Report {
+        version: version.version,
+        from_release_id: version.release_id,
+        release_id,
+        entering: take found.entering,
+        leaving: take found.leaving,
+        links: take found.links,
+        idle_rules: idle_rules(later, list.rules()),
+      })
     })
   })
-
-  http.json(200, body)
 }
 
 // ## Every list that a release would affect

@@ -1,7 +1,7 @@
 #!/usr/bin/env python3
 """Has large loads and large reports meet on the built server, whose memory can't hold them all.
 
-    loads_and_reports.py [largest]
+    loads_and_reports.py [largest | stalls]
 
 The largest has releases of a million terms on 4 GB. Otherwise both are a sixteenth of that.
 """
@@ -10,11 +10,13 @@ import hashlib
 import http.client
 import itertools
 import random
+import subprocess
 import sys
+import threading
 import time
-from concurrent.futures import ThreadPoolExecutor
+from concurrent.futures import ThreadPoolExecutor, wait
 
-from service import PORT, account, call, encode, serving
+from service import DATABASE_URL, PORT, account, call, encode, serving
 
 SCALE = 1 if sys.argv[1:] == ["largest"] else 16
 rng = random.Random(1)
@@ -37,11 +39,11 @@ def findings(letter):
         for number in range(1, 1_000_000 // SCALE)]
 
 
-def fetch(token, path, body=None, after=0):
+def fetch(token, path, body=None, after=0, headers={}):
     """Returns the status, and a hash of the reply, which may be too large to parse."""
     time.sleep(after)
     connection = http.client.HTTPConnection("127.0.0.1", PORT, timeout=600)
-    headers = {"authorization": f"Bearer {token}", "content-type": "application/json"}
+    headers = {"authorization": f"Bearer {token}", "content-type": "application/json", **headers}
     connection.request("POST" if body else "GET", path, body, headers)
     response, digest = connection.getresponse(), hashlib.sha256()
     while chunk := response.read(1 << 20):
@@ -148,17 +150,64 @@ def no_load_fails(report, count):
         f"the reports got {[status for status, _ in answers]}"
 
 
+@contextlib.contextmanager
+def stalled_upload(token, status, states_size=True):
+    """Sends the start of a large release, and the rest once the block has ended."""
+    may_go_on = threading.Event()
+
+    def pieces():
+        yield LOAD[:1000]
+        may_go_on.wait(120)
+        yield LOAD[1000:]
+
+    headers = {"content-length": str(len(LOAD))} if states_size else {}
+    answer = background.submit(fetch, token, add_vocabulary(), pieces(), headers=headers)
+    time.sleep(1)
+    try:
+        yield
+    finally:
+        may_go_on.set()
+    assert answer.result()[0] == status
+
+
+def only_a_load_holds_up_a_report(report, alone):
+    for states_size in [True, False]:
+        with stalled_upload(terminologist, 201, states_size):
+            answer = background.submit(fetch, reviewer, report)
+            assert not wait([answer], timeout=2).done
+            small_work()
+        assert answer.result() == alone
+
+    with stalled_upload(author, 403):
+        assert fetch(reviewer, report) == alone
+
+
+def a_stalled_report_gives_way(report, alone, schema):
+    """The report can't read its terms while their table is locked."""
+    with subprocess.Popen(["psql", "-XqAt", "-d", DATABASE_URL], stdin=subprocess.PIPE, text=True) as psql:
+        print(f"begin; lock table {schema}.term;", file=psql.stdin, flush=True)
+        time.sleep(1)
+        with loading(1, after=1):
+            status, _ = fetch(reviewer, report)
+            psql.stdin.close()
+    assert status == 503 and fetch(reviewer, report) == alone
+
+
 LOAD = encode({"label": "A", "terms": findings("C")})
 
-with serving(STET_MEMORY=f"{4096 // SCALE}M"):
+with serving(STET_MEMORY=f"{4096 // SCALE}M") as schema:
     terminologist, author, reviewer = map(account, ["terminologist", "author", "reviewer"])
     replaced = differences(findings("C"), findings("D"), branch("ROOT"))
     alone = fetch(reviewer, replaced)
     assert alone[0] == 200
-    loads_first(replaced, alone)
-    report_first(replaced, alone)
+    if sys.argv[1:] == ["stalls"]:
+        only_a_load_holds_up_a_report(replaced, alone)
+        a_stalled_report_gives_way(replaced, alone, schema)
+    else:
+        loads_first(replaced, alone)
+        report_first(replaced, alone)
 
-    no_load_fails(replaced, 3)
-    for kind in [long_names, few_terms_with_many_links, many_old_rules, many_new_rules]:
-        no_load_fails(kind(), 16)
-    no_load_fails(small_but_replaced(), 200)
+        no_load_fails(replaced, 3)
+        for kind in [long_names, few_terms_with_many_links, many_old_rules, many_new_rules]:
+            no_load_fails(kind(), 16)
+        no_load_fails(small_but_replaced(), 200)
