@@ -608,7 +608,7 @@ test "when a deletion races an approval, the list is either approved or gone" {
   with_server(() => {
     team = Team()
     list = team.draft("All", team.load("2026", "a; b a"), "+a*")
-    (delayed, delay) = (each(0, 1), each(0us, 100us, 1ms, 10ms, 20ms, 50ms))
+    (delayed, delay) = (each(0, 1), each(0us, 100us, 1ms, 10ms, 20ms, 50ms, 60ms, 200ms))
     statuses = tasks.map_index(2, i => {
       if i == delayed { _ = tasks.sleep(delay) }
       if i == 0 { team.approve(list).status() } else { team.author.delete(list).status() }
