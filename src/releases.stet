@@ -160,7 +160,7 @@ fn Release.extent(self) -> Extent {
 }
 
 pub fn Release.read_hierarchy(self) -> Hierarchy {
-  turns.wait_to_calculate([@extent()], rule_count: 0)
+  turns.wait_to_calculate(@extent())
   @read_terms()
 }
 
@@ -172,7 +172,7 @@ pub fn report_on(
   rule_count: Int,
   write: fn(Hierarchy, Hierarchy) -> Text fails error.Error,
 ) -> http.Response {
-  turns.wait_to_calculate([earlier.extent(), later.extent()], rule_count)
+  turns.wait_to_report(earlier.extent(), later.extent(), rule_count)
   http.json(200, turns.giving_way_to_loads(() => write(earlier.read_terms(), later.read_terms())))
 }
 

@@ -24,12 +24,18 @@ const max_wait_for_stops = 3s
 // How large a release is.
 pub data Extent is Row { term_count: Int, link_count: Int, name_bytes: Int, longest_code: Int }
 
-// The most memory that work on these releases may take. That's for a report that replaces every
-// term, and so has each term, link and rule, first as a value and then as JSON.
-fn most_memory(releases: [Extent], rule_count: Int) -> Int {
-  longest_code = releases.map(each => each.longest_code).max() else 0
-  item_count = rule_count + releases.sum(each => each.term_count + each.link_count)
-  item_count * (400 + 8 * longest_code) + 8 * releases.sum(each => each.name_bytes)
+// The most memory that work on one release may take. Each code and name is held several times: in
+// the hierarchy, in the answer and in its JSON.
+fn Extent.most_to_calculate(self) -> Int {
+  @term_count * (400 + 6 * @longest_code) + @link_count * (30 + 2 * @longest_code) + 5 * @name_bytes
+}
+
+// A report may replace every term, and so also have each link twice, and each rule.
+fn most_to_report(earlier: Extent, later: Extent, rule_count: Int) -> Int {
+  item_count = earlier.link_count + later.link_count + rule_count
+  earlier.most_to_calculate()
+    + later.most_to_calculate()
+    + item_count * (400 + 6 * max(earlier.longest_code, later.longest_code))
 }
 
 type Side = load | calculation
@@ -164,10 +170,16 @@ pub fn wait_to_load(vocabulary_id: Int, body_bytes: Int) {
   wait_in(:load_memory, body_bytes * memory_per_body_byte)
 }
 
-// For work on whole releases, and on this many stored rules. A request has one turn, so its one
-// call has to count all of them.
-pub fn wait_to_calculate(releases: [Extent], rule_count: Int) {
-  most = most_memory(releases, rule_count)
+// For work on a whole release. A request has one turn, so it can only call one of these two.
+pub fn wait_to_calculate(release: Extent) {
+  wait_for_memory([release], release.most_to_calculate())
+}
+
+pub fn wait_to_report(earlier: Extent, later: Extent, rule_count: Int) {
+  wait_for_memory([earlier, later], most_to_report(earlier, later, rule_count))
+}
+
+fn wait_for_memory(releases: [Extent], most: Int) {
   if most <= max_small_memory and releases.all(each => each.term_count <= max_small_terms) {
     return wait_in(:small_calculations, most)
   }

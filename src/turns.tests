@@ -14,8 +14,8 @@ fn waits(jobs: [Job], memory: Int, length: Duration) -> List<Waits> {
         for_body = Clock.monotonic() - began
         match jobs[at] {
           :load(vocabulary, bytes) => wait_to_load(vocabulary, bytes)
-          :calculate(terms) => wait_to_calculate([plain(terms)], rule_count: 0)
-          :report(release) => wait_to_calculate([release, release], rule_count: 0)
+          :calculate(terms) => wait_to_calculate(plain(terms))
+          :report(release) => wait_to_report(release, release, rule_count: 0)
         }
 
         for_turn = Clock.monotonic() - began
@@ -51,7 +51,7 @@ test "small work doesn't wait for large, even while that waits" {
   large: List<Job> = [:load(1, 128 << 20), :calculate(1_000_000)]
   expect minutes_waited(large + [:calculate(10_000), :load(2, 64 << 10), :load(1, 100)])
     == [0, 1, 0, 0, 1]
-  expect minutes_waited(large + [:report(plain(10_000))], 4 << 30) == [0, 1, 0]
+  expect minutes_waited([large_load(1), largest, :report(plain(10_000))], 4 << 30) == [0, 1, 0]
 }
 
 const largest: Job = :report(plain(1_000_000))
@@ -63,6 +63,7 @@ test "loads and calculations wait for each other only if memory may not hold bot
   expect minutes_waited([largest, large_load(1)], 4 << 30) == [0, 1]
   expect minutes_waited([large_load(1), largest, large_load(2)], 16 << 30) == [0, 0, 0]
   expect minutes_waited([large_load(1), :report(plain(100_000))], 4 << 30) == [0, 0]
+  expect minutes_waited([large_load(1), :calculate(1_000_000)], 4 << 30) == [0, 0]
 }
 
 test "a release of few terms isn't small if it has very long names or very many links" {
@@ -104,7 +105,7 @@ test "a report that keeps a load waiting too long is turned away, and a small on
 }
 
 fn slow_report(release: Extent) -> Text {
-  wait_to_calculate([release, release], rule_count: 0)
+  wait_to_report(release, release, rule_count: 0)
   giving_way_to_loads(() => {
     _ = tasks.sleep(1m)
     if tasks.is_canceled() { fail error.new(504, "it was canceled") }
@@ -134,7 +135,7 @@ test "every job gets a turn, and a load is never beside work that could leave it
     for at, job in jobs {
       if not found[at].for_turn <= moment < found[at].for_turn + length { continue }
       if job is :load(_, bytes) { bodies += bytes }
-      if job is :report(release) { calculations += most_memory([release, release], 0) }
+      if job is :report(release) { calculations += most_to_report(release, release, 0) }
     }
 
     expect bodies == 0 or calculations == 0 or bodies + calculations <= 1 << 30
