@@ -21,6 +21,9 @@ const memory_per_term = 300
 const max_wait_to_receive = 25s
 const max_wait_for_stops = 3s
 
+// A calculation whose turn hasn't come with this much time left gets 503, and not a 504 later.
+const time_to_calculate = 15s
+
 // How large a release is.
 pub data Extent is Row { term_count: Int, link_count: Int, name_bytes: Int, longest_code: Int }
 
@@ -184,8 +187,12 @@ fn wait_for_memory(releases: [Extent], most: Int) {
     return wait_in(:small_calculations, most)
   }
 
-  wait_in(:calculation_memory, releases.sum(each => each.term_count) * memory_per_term)
-  wait_in(:together(:calculation), most)
+  expected = releases.sum(each => each.term_count) * memory_per_term
+  for (line, size) in [(Line.calculation_memory, expected), (Line.together(:calculation), most)] {
+    if not has_turn_within(tasks.deadline_left() - time_to_calculate, line, size) {
+      fail error.new(503, "there was no room for a calculation until it was too late")
+    }
+  }
 }
 
 // Runs a report, and fails with 503 if it keeps a load waiting for too long. Other calculations go

@@ -104,8 +104,17 @@ test "a report that keeps a load waiting too long is turned away, and a small on
   }
 }
 
+test "a report that loads leave no time for is turned away" {
+  with Turns = Places(connections: 16, memory: 4 << 30) {
+    began = Clock.monotonic()
+    wait_to_load(1, 128 << 20)
+    status = tasks.isolated(() => tasks.limit_waits(5m, () => slow_report(plain(1_000_000))))
+    expect status == "503" and (Clock.monotonic() - began).seconds() == 285
+  }
+}
+
 fn slow_report(release: Extent) -> Text {
-  wait_to_report(release, release, rule_count: 0)
+  wait_to_report(release, release, rule_count: 0) catch e { return "{e.status}" }
   giving_way_to_loads(() => {
     _ = tasks.sleep(1m)
     if tasks.is_canceled() { fail error.new(504, "it was canceled") }
