@@ -6,7 +6,8 @@ rules, and shows a reviewer what a new release would do to each list, and why. A
 an approved list's rules for that release, if a reviewer approves.
 
 ## Running it
-Build it with `stet build`. It needs Postgres 14 or later, and creates its own tables.
+Build it with `stet build`. It needs Postgres 14 or later, and creates its own tables. On tables
+from a build that didn't measure releases, its first start reads every term once.
 
     export ADMIN_TOKEN=$(openssl rand -hex 16)
     kit/bin/with-database tmp/main &
@@ -23,7 +24,9 @@ A build from before amendments would give every version its draft's rules. So it
 database that this one has opened. Stop any that's still serving before the first amendment.
 
 Large requests take turns, so that they fit in the machine's memory, or in `STET_MEMORY` if that's
-set. With 4 GB and releases of a million terms, that's one load at a time, and one report.
+set. With 4 GB and releases of a million terms, that's one load or one report at a time.
+Other work on such a release goes beside one or two loads, and waits for more. With 16 GB, so does a
+report.
 
 ## Limits
 - An approved list's rules change only with a later release. A mistake in them can't be amended
@@ -39,6 +42,19 @@ set. With 4 GB and releases of a million terms, that's one load at a time, and o
 - A report isn't streamed. It's built in memory, and gets 507 if it doesn't fit. 4 GB is enough to
   replace a million terms with short codes. With the longest codes a reply can have 2.6 GB, and takes
   a server of 6 GB.
+- Where memory may not hold both, work on large releases waits for the loads that came before it,
+  even one that's still being sent. A report gets 503 if that leaves it under 15 s of its 5 minutes,
+  and so does other such work. A report also gets 503 if it keeps a load waiting for 25 s. Ask again
+  once the loads are done.
+- A slow download of a very large report, or a crowd of reports on very long names, can get a report
+  refused with 503. Such a download is cut off if loads need its room.
+- Many reads at once of a million-term list delay other reads.
+- A report doesn't show renamed terms.
+- An unknown or empty filter is ignored, so `/releases/:id/terms?parents=FX` gives every term.
+- Restoring a backup brings back its tokens, so replace them afterward.
+- A condensed definition needn't be the shortest. If the picks all lie in one branch, it's no longer
+  than including that branch and excluding each other term in it, unless the search reaches its limit
+  of work, which takes a very deep or tangled hierarchy.
 
 ## An example
 This uses curl and python3, on a new database.
@@ -209,23 +225,24 @@ These are checked at run time, and tested:
 - It refuses a version that has no reviewer, a first version that isn't on its draft's release, and
   any other that isn't on a later release of the same vocabulary.
 - It refuses a second open amendment to a list, and a version of a list that has one open.
-- It refuses to edit or remove an amendment, or to close one twice or as the wrong role. It commits an
-  approval only with its version, on the amendment's release.
+- It refuses to add an amendment that isn't open, to edit or remove one, or to close one twice or as
+  the wrong role. It commits an approval only with its version, on the amendment's release.
 - Expanding a release, or reading a version, fails with 500 if any of its terms is missing.
 
 No proof sees what a SQL statement does, so the rest is only tested:
 - That a release comes back from the database as it was stored. Generated histories of loads, edits,
   approvals, acceptances and amendments are run through the routes, and compared with a model after
   every step.
-- That each version keeps its own rules, that an amendment's report stays the same, and that lists
-  from before amendments read as they did.
+- That each version keeps its own rules, even if plain SQL inserts, updates or deletes rows. That an
+  amendment's report stays the same, and that lists from earlier builds read as they were approved.
 - That a release is refused for a cycle only if it has one, and which rules a report calls idle.
 - That a report's time and memory go by the size of its releases, even if many terms are beneath
   the same many changed links or rules.
-- That a condensed definition is short: never longer than the list, the shortest on small trees,
-  and no longer than an author's own for one branch less some kinds, with or without its headings.
-  That last isn't always so. If the picks have second parents, two rules can come back as hundreds,
-  as REVIEWS.md shows.
+- That a condensed definition is never longer than the list, or than one branch that has every pick
+  less its other terms, in any order of loading. That none of its rules could be dropped, and that
+  without `prefer_branches`, none of its included branches could be a `term` rule.
+- That it's the shortest on small trees, and as short as an author's own in some usual cases of one
+  branch less a few kinds.
 - That branches are preferred only on request, and that this takes about as long as condensing without.
 - That a version gives the terms that were approved, in order of code, with its own release's names.
 - That a version is as quick to read on a release that's just been loaded as on an old one. No route
@@ -242,7 +259,9 @@ No proof sees what a SQL statement does, so the rest is only tested:
 - That no write waits for an unrelated one or is redone because of it, that a crowd of loads keeps
   nobody else waiting, and that a vocabulary's releases stay in the order that was seen.
 - That a crowd of large requests all succeed, on a server whose memory holds only a few of them.
-  Turns go by an estimate of that memory, which is too low for very long names or definitions.
+  Their turns go by an estimate of that memory, which is too low for very long names or definitions.
+- That no report makes a load fail, whether it's large by its terms, names, links or rules, or is one
+  of a crowd. That a report which is asked for during loads is given, and that small work goes on.
 
 `slow/largest.sh` runs releases of a million terms. On four cores, one loads in about 20 s, and the
 other requests take 2 to 12 s, since each reads the releases that it needs.
@@ -250,6 +269,9 @@ other requests take 2 to 12 s, since each reads the releases that it needs.
 `slow/largest_reports.sh` replaces every term, so that a report has 4 million `links`. That takes
 about 10 s, and 2.1 GB if the codes are short. It also has an amendment replace 2 million rules, whose
 report takes 10 to 15 s.
+
+`slow/loads_and_reports.sh` sends eight loads of a million terms to a server of 4 GB, beside each kind
+of large report. One that's asked for just after those loads is given in about two minutes.
 
 `slow/busy_day.sh` times large loads beside approvals, acceptances and small loads. They take about
 as long as they do alone.

@@ -1,5 +1,7 @@
 # Reviews
 
+These describe the commits that they name. Bugs 1 to 4 have since been fixed.
+
 ## 2027-01-09, of 41f657c
 
 Two bugs, both in the rules that condensing chooses. Every condensed definition was exact. No
