@@ -69,8 +69,8 @@ None.
 - Large loads also take turns by memory, and so does large work, in order of arrival. A load is
   refused for its flaws only once its turn comes.
 - Where memory may not hold both, large loads and large work wait for each other, in order of arrival.
-  They go together if the loads' bodies, and the most that the work could need, fit in a quarter of
-  the memory. A report is taken to need as much as if every term were replaced.
+  They go together if the most that the work could need fits in a quarter of the memory. A report is
+  taken to need as much as if every term were replaced, and the loads' bodies have to fit with it.
 - A load waits for such work before its body is read. After 25 s it goes ahead of any that hasn't
   begun, and a report that's still in its way gets 503. Until it's read, a body that doesn't state
   its size counts as the largest.

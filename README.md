@@ -25,8 +25,7 @@ database that this one has opened. Stop any that's still serving before the firs
 
 Large requests take turns, so that they fit in the machine's memory, or in `STET_MEMORY` if that's
 set. With 4 GB and releases of a million terms, that's one load or one report at a time.
-Other work on such a release goes beside one or two loads, and waits for more. With 16 GB, so does a
-report.
+One other request about such a release can go beside the loads. With 16 GB, so can a report.
 
 ## Limits
 - An approved list's rules change only with a later release. A mistake in them can't be amended

@@ -41,25 +41,17 @@ fn most_to_report(earlier: Extent, later: Extent, rule_count: Int) -> Int {
     + item_count * (400 + 6 * max(earlier.longest_code, later.longest_code))
 }
 
-type Side = load | calculation
+type Work = load | report | other_calculation
 
 // A request that needs several of these joins them in this order, so none waits for one behind it.
 type Line =
   | small_calculations
   | calculation_memory
-  // Large loads and calculations only go together while the loads' bodies, and the most that the
-  // calculations may take, fit in this one room. Otherwise each waits for those of the other side
-  // that came first. When memory runs short, the runtime stops whichever request grows next, so a
-  // load is only safe if that can't happen.
-  | together(Side)
+  | together(Work)  // Large loads and calculations are all in this one, to keep them apart.
   | vocabulary(Int)
   | small_loads
   | large_loads
   | load_memory
-
-fn Line.shares_room_with(self, other: Line) -> Bool {
-  self == other or (self is :together(_) and other is :together(_))
-}
 
 // A request keeps its place until it ends, however it ends. Stet warns that all accounts share the
 // lines, which is safe because a place holds none of their data.
@@ -70,6 +62,9 @@ data Place {
   is_waiting: Bool = true,
   must_give_way: Bool = false,
 }
+
+fn Place.is_load(self) -> Bool { @line == :together(:load) }
+fn Place.is_calculation(self) -> Bool { @line is :together(:report | :other_calculation) }
 
 pub port type Places { connections: Int, memory: Int, oldest_first: List<Place> = [] }
 pub locked port Turns = Places
@@ -92,7 +87,7 @@ fn Places.room(self, line: Line) -> Int {
 }
 
 // Puts the caller in the line unless it's there already. Returns the requests that leave it no
-// room, with the nearest first. The first in a line always goes, even if it's too large.
+// room, with the nearest first.
 internal fn Places.join(edit self, line: Line, size: Int) -> List<UnitId> uses tasks {
   request = tasks.current_unit()
   @oldest_first.retain(place => not place.request.has_ended())
@@ -100,28 +95,55 @@ internal fn Places.join(edit self, line: Line, size: Int) -> List<UnitId> uses t
     else @oldest_first.size
   if at == @oldest_first.size { @oldest_first.push(Place { line, request, size }) }
 
-  var room = @room(line) - @oldest_first[at].size
-  var in_the_way = List<UnitId>(), other_side = List<UnitId>()
-  for place in reverse @oldest_first[..at] {
-    if not place.line.shares_room_with(line) { continue }
-    room -= place.size
-    if room < 0 { in_the_way.push(place.request) }
-    if place.line != line { other_side.push(place.request) }
-  }
+  if not @oldest_first[at].is_waiting { return [] }
 
-  if line is :together(_) and room < 0 { in_the_way = other_side }
+  in_the_way = if line is :together(_) { @crowding_together(at) } else { @crowding_in_line(at) }
   @oldest_first[at].is_waiting = not in_the_way.is_empty()
   in_the_way
 }
 
+// The first in a line always goes, even if it's too large.
+fn Places.crowding_in_line(self, at: Size) -> List<UnitId> {
+  own = @oldest_first[at]
+  var room = @room(own.line) - own.size, in_the_way = List<UnitId>()
+  for place in reverse @oldest_first[..at] {
+    if place.line != own.line { continue }
+    room -= place.size
+    if room < 0 { in_the_way.push(place.request) }
+  }
+
+  in_the_way
+}
+
+// When memory runs short, the runtime stops whichever request grows next, which may be a load. So
+// loads and calculations only go together while the most that the calculations may take fits in the
+// room. With a report, the loads' bodies have to fit too, or its reply could be refused. Loads and
+// calculations go in order of arrival, but a calculation may pass another that's waiting for loads.
+fn Places.crowding_together(self, at: Size) -> List<UnitId> {
+  own = @oldest_first[at]
+  var bodies = 0, needed = 0, has_report = false, other_side = List<UnitId>()
+  for index, place in reverse @oldest_first {
+    if place.line is not :together(_) { continue }
+    is_ahead = index < at and (place.is_load() or own.is_load())
+    if place.is_waiting and index != at and not is_ahead { continue }
+
+    if place.is_load() { bodies += place.size } else { needed += place.size }
+    if place.line == :together(:report) { has_report = true }
+    if place.is_load() != own.is_load() { other_side.push(place.request) }
+  }
+
+  if has_report { needed += bodies }
+  if needed <= @room(own.line) { [] } else { other_side }
+}
+
 // For a load that can't wait any longer. The calculations that haven't begun go behind every load,
-// and if that isn't enough, the rest are told to give way.
+// and if that isn't enough, the reports that have begun are told to give way.
 internal fn Places.make_way(edit self, body_bytes: Int) uses tasks {
-  @oldest_first.sort_by(place => place.line == :together(:calculation) and place.is_waiting)
+  @oldest_first.sort_by(place => place.is_calculation() and place.is_waiting)
   if @join(:together(:load), body_bytes).is_empty() { return }
 
   for edit place in @oldest_first {
-    if place.line == :together(:calculation) and not place.is_waiting { place.must_give_way = true }
+    if place.line == :together(:report) and not place.is_waiting { place.must_give_way = true }
   }
 }
 
@@ -175,20 +197,20 @@ pub fn wait_to_load(vocabulary_id: Int, body_bytes: Int) {
 
 // For work on a whole release. A request has one turn, so it can only call one of these two.
 pub fn wait_to_calculate(release: Extent) {
-  wait_for_memory([release], release.most_to_calculate())
+  wait_for_memory(:other_calculation, [release], release.most_to_calculate())
 }
 
 pub fn wait_to_report(earlier: Extent, later: Extent, rule_count: Int) {
-  wait_for_memory([earlier, later], most_to_report(earlier, later, rule_count))
+  wait_for_memory(:report, [earlier, later], most_to_report(earlier, later, rule_count))
 }
 
-fn wait_for_memory(releases: [Extent], most: Int) {
+fn wait_for_memory(work: Work, releases: [Extent], most: Int) {
   if most <= max_small_memory and releases.all(each => each.term_count <= max_small_terms) {
     return wait_in(:small_calculations, most)
   }
 
   expected = releases.sum(each => each.term_count) * memory_per_term
-  for (line, size) in [(Line.calculation_memory, expected), (Line.together(:calculation), most)] {
+  for (line, size) in [(Line.calculation_memory, expected), (Line.together(work), most)] {
     if not has_turn_within(tasks.deadline_left() - time_to_calculate, line, size) {
       fail error.new(503, "there was no room for a calculation until it was too late")
     }

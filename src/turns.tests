@@ -63,7 +63,11 @@ test "loads and calculations wait for each other only if memory may not hold bot
   expect minutes_waited([largest, large_load(1)], 4 << 30) == [0, 1]
   expect minutes_waited([large_load(1), largest, large_load(2)], 16 << 30) == [0, 0, 0]
   expect minutes_waited([large_load(1), :report(plain(100_000))], 4 << 30) == [0, 0]
-  expect minutes_waited([large_load(1), :calculate(1_000_000)], 4 << 30) == [0, 0]
+}
+
+test "other work goes beside any number of loads, and passes a report that's waiting for them" {
+  loads = List.filled_by(8, at => large_load(at))
+  expect seconds_waited(loads + [largest, :calculate(1_000_000)])[8..] == [(0, 80), (0, 0)]
 }
 
 test "a release of few terms isn't small if it has very long names or very many links" {
@@ -125,7 +129,12 @@ fn slow_report(release: Extent) -> Text {
 }
 
 type Thousands = Int where 11 <= it <= 1000
-type DrawnJob = load(is_to_first: Bool, size: Thousands) | report(size: Thousands)
+
+type DrawnJob =
+  | load(is_to_first: Bool, size: Thousands)
+  | report(size: Thousands)
+  | calculate(size: Thousands)
+
 type DrawnJobs = List<DrawnJob> where it.size <= 10
 
 test "every job gets a turn, and a load is never beside work that could leave it no room" (
@@ -135,19 +144,24 @@ test "every job gets a turn, and a load is never beside work that could leave it
   jobs = List.filled_by(drawn.size, at => match drawn[at] {
     :load(is_to_first, size) => Job.load(if is_to_first { 0 } else { at }, size * 128_000)
     :report(size) => Job.report(plain(size * 1000))
+    :calculate(size) => Job.calculate(size * 1000)
   })
 
   length = if is_slow { 1m } else { 4s }
   found = waits(jobs, 4 << 30, length)
   for moment in found.map(each => each.for_turn) {
-    var bodies = 0, calculations = 0
+    var bodies = 0, reports = 0, others = 0
     for at, job in jobs {
       if not found[at].for_turn <= moment < found[at].for_turn + length { continue }
-      if job is :load(_, bytes) { bodies += bytes }
-      if job is :report(release) { calculations += most_to_report(release, release, 0) }
+      match job {
+        :load(_, bytes) => bodies += bytes
+        :report(release) => reports += most_to_report(release, release, 0)
+        :calculate(terms) => others += plain(terms).most_to_calculate()
+      }
     }
 
-    expect bodies == 0 or calculations == 0 or bodies + calculations <= 1 << 30
+    expect bodies == 0 or reports + others <= 1 << 30
+    expect bodies == 0 or reports == 0 or bodies + reports <= 1 << 30
   }
 
   expect found.all(each => each.for_body < 30s and each.for_turn < (length + 1s) * jobs.size)

@@ -91,11 +91,22 @@ def small_work():
     assert SCALE > 1 or time.monotonic() - began < 5
 
 
+def one_term_of_a_large_release():
+    """Memory holds this beside the loads, so it needn't wait as the report does."""
+    began = time.monotonic()
+    rules = [{"action": "include", "scope": "term", "code": "C1"}]
+    added = call(author, "/lists", {"name": next(names), "release_id": 1, "rules": rules})
+    call(reviewer, f"/lists/{added['id']}/approve", {"revision": 1})
+    assert call(author, f"/lists/{added['id']}/approved")["term_count"] == 1
+    assert SCALE > 1 or time.monotonic() - began < 15
+
+
 def loads_first(report, alone):
     with loading(8):
         answer = background.submit(fetch, reviewer, report, after=2 / SCALE)
         time.sleep(4 / SCALE)
         small_work()
+        one_term_of_a_large_release()
     assert answer.result() == alone, f"the report got {answer.result()[0]}"
 
 
@@ -176,6 +187,7 @@ def only_a_load_holds_up_a_report(report, alone):
             answer = background.submit(fetch, reviewer, report)
             assert not wait([answer], timeout=2).done
             small_work()
+            one_term_of_a_large_release()
         assert answer.result() == alone
 
     with stalled_upload(author, 403):
