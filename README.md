@@ -263,7 +263,8 @@ No proof sees what a SQL statement does, so the rest is only tested:
   of a crowd. That a report which is asked for during loads is given, and that small work goes on.
 
 `slow/largest.sh` runs releases of a million terms. On four cores, one loads in about 20 s, and the
-other requests take 2 to 12 s, since each reads the releases that it needs.
+other requests take 2 to 12 s, since each reads the releases that it needs. Condensing half a million
+scattered picks takes 10 to 20 s.
 
 `slow/largest_reports.sh` replaces every term, so that a report has 4 million `links`. That takes
 about 10 s, and 2.1 GB if the codes are short. It also has an amendment replace 2 million rules, whose
